@@ -1,0 +1,70 @@
+// What a clock shows, without regard to which clock it is.
+
+import time { Date, DayNumber }
+
+pub const seconds_per_day = 86_400
+pub const nanos_per_second = 1_000_000_000
+pub const nanos_per_day = seconds_per_day * nanos_per_second
+
+const last_minute = 24 * 60 - 1
+
+// Nanoseconds since midnight, with room for an inserted second.
+pub type NanosOfDay = Int where 0 <= it < nanos_per_day + nanos_per_second
+
+// A date and a time of day, in the years 0 to 9999. Any day's last minute may have a second 60,
+// since only a table can say whether it did. Labels of one scale are ordered as their instants are.
+pub data Label { day: DayNumber, nanos: NanosOfDay }
+
+Label is Ordered
+
+// Returns none if a field is out of range, or for a second 60 at any time but 23:59.
+pub fn Label.of(date: Date, hour: Int, minute: Int, second: Int, nanosecond: Int = 0) -> Label? {
+  claim (result is not none)
+    == (0 <= hour < 24
+      and 0 <= minute < 60
+      and 0 <= nanosecond < 1_000_000_000
+      and (0 <= second < 60 or (hour, minute, second) == (23, 59, 60)))
+
+  claim if result is some(label) {
+    label.day == date.day_number()
+      and label.hour() == hour
+      and label.minute() == minute
+      and label.second() == second
+      and label.nanosecond() == nanosecond
+  }
+
+  if not (0 <= hour < 24 and 0 <= minute < 60 and 0 <= nanosecond < nanos_per_second) {
+    return none
+  }
+
+  minute_of_day = hour * 60 + minute
+  if not 0 <= second <= (if minute_of_day == last_minute { 60 } else { 59 }) { return none }
+  Label {
+    day: date.day_number(),
+    nanos: (minute_of_day * 60 + second) * nanos_per_second + nanosecond,
+  }
+}
+
+pub fn Label.date(self) -> Date { Date.from_day_number(@day) }
+pub fn Label.hour(self) -> Int { @minute_of_day() / 60 }
+pub fn Label.minute(self) -> Int { @minute_of_day() % 60 }
+pub fn Label.second(self) -> Int { @nanos / nanos_per_second - @minute_of_day() * 60 }
+pub fn Label.nanosecond(self) -> Int { @nanos % nanos_per_second }
+pub fn Label.is_leap_second(self) -> Bool { @nanos >= nanos_per_day }
+
+// An inserted second belongs to the day's last minute.
+fn Label.minute_of_day(self) -> Int { min(@nanos / (60 * nanos_per_second), last_minute) }
+
+// Prints as 2016-12-31T23:59:60.25.
+Label is Shown {
+  fn text(self) -> Text {
+    clock = "{@hour().zero_pad(2)}:{@minute().zero_pad(2)}:{@second().zero_pad(2)}"
+    "{@date()}T{clock}{fraction_text(@nanosecond())}"
+  }
+}
+
+// Returns a point and the digits after it, without trailing zeros, or nothing for a whole second.
+pub fn fraction_text(nanosecond: Int) -> Text {
+  if nanosecond == 0 { return "" }
+  ".{nanosecond.zero_pad(9).trim_end_chars("0")}"
+}
