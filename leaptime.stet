@@ -4,8 +4,12 @@ pub module
 
 must only panic explicitly
 
+import ./civil
 import ./label
+
+pub type Adjustment = civil.Adjustment
 
 pub type NanosOfDay = label.NanosOfDay
 
 pub type Label = label.Label
+pub type Leap = civil.Leap

@@ -1,0 +1,131 @@
+// Civil time: how many seconds each UTC day has, and so when each begins in TAI.
+//
+// A day is a number of days since 1970-01-01. A TAI second is counted from 1970-01-01T00:00:00 TAI.
+
+import time { Date, DayNumber }
+import ./label { seconds_per_day }
+
+pub table Adjustment | seconds: Int {
+  inserted           | 1
+  removed            | -1
+}
+
+// A leap second at the end of this UTC date. Either 23:59:60 is inserted, or 23:59:59 is removed.
+pub data Leap { date: Date, adjustment: Adjustment = :inserted }
+
+pub type LeapError = before_start(Date) | listed_twice(Date)
+
+LeapError is Shown {
+  fn text(self) -> Text {
+    match self {
+      :before_start(date) => "the leap second on {date} is before the table's start"
+      :listed_twice(date) => "{date} has more than one leap second"
+    }
+  }
+}
+
+// A day, up to the one after the last that a label can have.
+pub type Day = Int where -719_528 <= it <= 2_932_897
+
+// TAI minus UTC, in seconds. It starts as an i32, and changes by at most one each day.
+pub type Offset = Int where -(1 << 32) <= it <= 1 << 32
+
+// A run of days with one offset. It lasts until the next era begins.
+data Era { first_day: Day, offset: Offset }
+
+fn Era.first_second(self) -> Int { @first_day * seconds_per_day + @offset }
+
+pub type Calendar { eras: List<Era> } where eras.size > 0
+  claim are_in_order(@eras)
+
+// Each era begins on a later day than those before, and the offset drifts by at most a second a
+// day.
+spec fn are_in_order(eras: [Era]) -> Bool {
+  every j in 0..eras.size {
+    every i in 0..j {
+      days = eras[j].first_day - eras[i].first_day
+      days > 0 and -days <= eras[j].offset - eras[i].offset <= days
+    }
+  }
+}
+
+spec fn is_era_of(eras: [Era], i: Int, day: Int) -> Bool {
+  0 <= i < eras.size
+    and eras[i].first_day <= day
+    and (i + 1 == eras.size or day < eras[i + 1].first_day)
+}
+
+// The seconds that were inserted before a day began, less those that were removed.
+pub spec fn net_before(leaps: [Leap], day: Int) -> Int {
+  leaps.sum(leap => if leap.date.day_number() < day { leap.adjustment.seconds } else { 0 })
+}
+
+// `offset` is TAI minus UTC on the date `start`. The leaps may be in any order.
+pub fn Calendar.new(start: Date, offset: i32, leaps: [Leap]) -> Calendar fails LeapError {
+  claim if succeeds { result.first_day() == start.day_number() }
+
+  // Each leap second counts once, from the day after it.
+  claim if succeeds {
+    every day: Day {
+      if day >= result.first_day() { result.offset_on(day) == offset + net_before(leaps, day) }
+    }
+  }
+
+  first_day = start.day_number()
+  in_order = leaps.sorted_by(leap => leap.date.day_number())
+  var eras: List<Era> = [Era { first_day, offset }]
+  for at, leap in in_order {
+    invariant eras.size > 0 and are_in_order(eras)
+    invariant eras[0] == Era { first_day, offset }
+    invariant eras[eras.size - 1].offset == offset + in_order[..at].sum(l => l.adjustment.seconds)
+    invariant every l in in_order[..at] { l.date.day_number() < eras[eras.size - 1].first_day }
+    invariant every day: Day {
+      every i in 0..eras.size {
+        if is_era_of(eras, i, day) { eras[i].offset == offset + net_before(in_order[..at], day) }
+      }
+    }
+
+    day = leap.date.day_number()
+    previous = eras[eras.size - 1]
+    if day < first_day { fail :before_start(leap.date) }
+    if day < previous.first_day { fail :listed_twice(leap.date) }
+    eras.push(Era { first_day: day + 1, offset: previous.offset + leap.adjustment.seconds })
+  }
+
+  Calendar { eras }
+}
+
+pub fn Calendar.first_day(self) -> Day { @eras[0].first_day }
+
+// Returns TAI minus UTC during a day, which doesn't yet count a leap second at that day's end.
+pub fn Calendar.offset_on(self, day: Day) -> Offset {
+  require day >= @first_day()
+
+  @eras[@eras.partition_point(era => era.first_day <= day) - 1].offset
+}
+
+// Returns the TAI second at which a day begins.
+pub fn Calendar.midnight(self, day: Day) -> Int {
+  require day >= @first_day()
+
+  day * seconds_per_day + @offset_on(day)
+}
+
+// Returns the day that a TAI second falls in, or none if that's before the start or after 9999.
+pub fn Calendar.day_at(self, second: Int) -> DayNumber? {
+  claim (result is not none) == (@midnight(@first_day()) <= second < @midnight(2_932_897))
+  claim if result is some(day) {
+    day >= @first_day() and @midnight(day) <= second < @midnight(day + 1)
+  }
+
+  begun = @eras.partition_point(era => era.first_second() <= second)
+  if begun == 0 { return none }
+  day = (i128(second) - @eras[begun - 1].offset).floor_div(seconds_per_day)
+
+  // An inserted second runs over into the next era's first day, but belongs to the day before.
+  if @eras.get(begun) is some(next) and day >= next.first_day {
+    return DayNumber.of(next.first_day - 1)
+  }
+
+  DayNumber.of(day)
+}
