@@ -3,7 +3,7 @@
 // A day is a number of days since 1970-01-01. A TAI second is counted from 1970-01-01T00:00:00 TAI.
 
 import time { Date, DayNumber }
-import ./label { seconds_per_day }
+import ./label { Count, Label, NanosOfDay, nanos_per_second, seconds_per_day }
 
 pub table Adjustment | seconds: Int {
   inserted           | 1
@@ -38,13 +38,11 @@ fn Era.first_second(self) -> Int { @first_day * seconds_per_day + @offset }
 pub type Calendar { eras: List<Era> } where eras.size > 0
   claim are_in_order(@eras)
 
-// Each era begins on a later day than those before, and the offset drifts by at most a second a
-// day.
+// Each era begins at least a day after the one before, and changes the offset by at most a second.
 spec fn are_in_order(eras: [Era]) -> Bool {
   every j in 0..eras.size {
     every i in 0..j {
-      days = eras[j].first_day - eras[i].first_day
-      days > 0 and -days <= eras[j].offset - eras[i].offset <= days
+      (eras[j].offset - eras[i].offset).abs() <= j - i <= eras[j].first_day - eras[i].first_day
     }
   }
 }
@@ -111,6 +109,13 @@ pub fn Calendar.midnight(self, day: Day) -> Int {
   day * seconds_per_day + @offset_on(day)
 }
 
+// No day is more than a second longer or shorter than usual.
+pub proof fn days_are_about_equal(calendar: Calendar, earlier: Day, later: Day) {
+  require calendar.first_day() <= earlier <= later
+
+  claim (calendar.offset_on(later) - calendar.offset_on(earlier)).abs() <= later - earlier
+}
+
 // Returns the day that a TAI second falls in, or none if that's before the start or after 9999.
 pub fn Calendar.day_at(self, second: Int) -> DayNumber? {
   claim (result is not none) == (@midnight(@first_day()) <= second < @midnight(2_932_897))
@@ -128,4 +133,24 @@ pub fn Calendar.day_at(self, second: Int) -> DayNumber? {
   }
 
   DayNumber.of(day)
+}
+
+pub fn Calendar.first_position(self) -> Count { i128(@midnight(@first_day())) * nanos_per_second }
+
+// Returns a UTC label's position in TAI nanoseconds, or none if its day ended before it.
+pub fn Calendar.position(self, label: Label) -> Count? {
+  require label.day >= @first_day()
+
+  midnight = @midnight(label.day)
+  if label.nanos / nanos_per_second >= @midnight(label.day + 1) - midnight { return none }
+  i128(midnight) * nanos_per_second + label.nanos
+}
+
+// Returns the UTC label at a position, or none if that's before the start or after 9999.
+pub fn Calendar.label_at(self, position: Count) -> Label? {
+  claim if result is some(label) { label.day >= @first_day() and @position(label) == position }
+
+  day = try @day_at(Int(position.floor_div(nanos_per_second)))
+  proof days_are_about_equal(self, day, day + 1)
+  Label { day, nanos: NanosOfDay(position - i128(@midnight(day)) * nanos_per_second) }
 }

@@ -68,3 +68,21 @@ pub fn fraction_text(nanosecond: Int) -> Text {
   if nanosecond == 0 { return "" }
   ".{nanosecond.zero_pad(9).trim_end_chars("0")}"
 }
+
+// A count of nanoseconds, on any clock. The range is some 37,000 years each way, which holds every
+// label plus any offset.
+pub type Count = i128 where -(1 << 70) <= it <= 1 << 70
+
+// Returns the nanoseconds since 1970-01-01T00:00:00 on a clock whose days all have 86,400 seconds.
+pub fn Label.count(self) -> Count { i128(@day) * nanos_per_day + @nanos }
+
+// Undoes `count`, as for a Unix time in nanoseconds. Returns none outside the years 0 to 9999.
+pub fn Label.from_count(count: i128) -> Label? {
+  claim (result is not none) == (-719_528 * nanos_per_day <= count < 2_932_897 * nanos_per_day)
+  claim if result is some(label) { label.count() == count and not label.is_leap_second() }
+
+  Label {
+    day: try DayNumber.of(count.floor_div(nanos_per_day)),
+    nanos: NanosOfDay(count.floor_mod(nanos_per_day)),
+  }
+}

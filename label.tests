@@ -27,3 +27,15 @@ test "a label is rebuilt from its fields" (label: Label) {
 test "labels are ordered as their text is" (a: Label, b: Label) {
   expect (a < b) == ("{a}" < "{b}")
 }
+
+fn shown_from_count(count: i128) -> Text? { "{try Label.from_count(count)}" }
+
+test shown_from_count {
+  0                           => "1970-01-01T00:00:00"
+  -1                          => "1969-12-31T23:59:59.999999999"
+  1_483_228_800_000_000_000   => "2017-01-01T00:00:00"
+  253_402_300_799_999_999_999 => "9999-12-31T23:59:59.999999999"
+  253_402_300_800_000_000_000 => none
+  -62_167_219_200_000_000_000 => "0000-01-01T00:00:00"
+  -62_167_219_200_000_000_001 => none
+}

@@ -1,0 +1,40 @@
+part of leaptime
+
+// TAI, GPS and TT are uniform: every day has 86,400 seconds. UTC is civil, and has leap seconds.
+pub type Scale = tai | gps | tt | utc
+
+Scale is Shown {
+  fn text(self) -> Text {
+    match self {
+      :tai => "TAI"
+      :gps => "GPS"
+      :tt => "TT"
+      :utc => "UTC"
+    }
+  }
+}
+
+// A label on a scale. Only a LeapTable makes one, having checked that the label existed.
+pub type Instant { pub readonly label: Label, pub readonly scale: Scale }
+
+Instant is Equal
+
+// Prints as "2016-12-31T23:59:60.25 UTC".
+Instant is Shown {
+  fn text(self) -> Text { "{@label} {@scale}" }
+}
+
+pub type Reason = no_such_label | before_table | out_of_range
+
+// Why a table gave no answer.
+pub data Refusal { reason: Reason }
+
+Refusal is Shown {
+  fn text(self) -> Text {
+    match @reason {
+      :no_such_label => "that time scale has no such second"
+      :before_table => "the time is before the leap second table's start"
+      :out_of_range => "the time is outside the years 0 to 9999"
+    }
+  }
+}
