@@ -24,6 +24,23 @@ Instant is Shown {
   fn text(self) -> Text { "{@label} {@scale}" }
 }
 
+// True elapsed time. It can be negative, and can be more than the 292 years that would fit an Int.
+pub type Elapsed { pub readonly nanos: Span }
+
+// The most that two Counts can differ by.
+pub type Span = i128 where -(1 << 71) <= it <= 1 << 71
+
+Elapsed is Equal
+
+// Prints as "-1.5 s".
+Elapsed is Shown {
+  fn text(self) -> Text {
+    sign = if @nanos < 0 { "-" } else { "" }
+    size = @nanos.abs()
+    "{sign}{size / nanos_per_second}{labels.fraction_text(Int(size % nanos_per_second))} s"
+  }
+}
+
 pub type Reason = no_such_label | before_table | out_of_range
 
 // Why a table gave no answer.

@@ -45,6 +45,13 @@ pub fn LeapTable.convert(self, instant: Instant, take to: Scale) -> Instant fail
   Instant { label: @label_at(position, to), scale: to }
 }
 
+// Returns the time that passed between two instants, on any scales. It's negative if `to` is
+// earlier.
+pub fn LeapTable.elapsed(self, from: Instant, to: Instant) -> Elapsed fails Refusal {
+  start = @position(from.label, from.scale)
+  Elapsed { nanos: @position(to.label, to.scale) - start }
+}
+
 // An Instant is checked again each time that it's used, since another table may have made it.
 fn LeapTable.position(self, label: Label, scale: Scale) -> Count fails Refusal {
   match scale {

@@ -1,0 +1,30 @@
+import leaptime { Label, Scale }
+import ./history { label, real_table, table_with_removal }
+
+fn elapsed(from: Label, to: Label, scale: Scale) -> Text {
+  leaps = real_table()
+  "{leaps.elapsed(leaps.instant(from, scale), leaps.instant(to, scale))}"
+}
+
+test elapsed {
+  label("2016-12-31", 23, 59, 59), label("2017-01-01", 0, 0, 0), :utc    => "2 s"
+  label("2016-12-31", 23, 59, 59), label("2017-01-01", 0, 0, 0), :gps    => "1 s"
+  label("2017-01-01", 0, 0, 0), label("2016-12-31", 23, 59, 60, 1), :utc => "-0.999999999 s"
+  label("2017-01-01", 0, 0, 0), label("2017-01-01", 0, 0, 0), :utc       => "0 s"
+  label("1972-01-01", 0, 0, 0), label("2017-01-01", 0, 0, 0), :utc       => "1420156827 s"
+  label("0000-01-01", 0, 0, 0), label("9999-12-31", 23, 59, 59, 5), :tt  => "315569519999.000000005 s"
+}
+
+test "the two instants may be on different scales" {
+  leaps = real_table()
+  observatory = leaps.instant(label("2016-12-31", 23, 59, 60), :utc)
+  satellite = leaps.instant(label("2017-01-01", 0, 0, 17, 250), :gps)
+  expect leaps.elapsed(observatory, satellite).nanos == 250
+}
+
+test "a removed second isn't counted" {
+  leaps = table_with_removal()
+  before = leaps.instant(label("2020-06-30", 23, 59, 58), :utc)
+  after = leaps.instant(label("2020-07-01", 0, 0, 0), :utc)
+  expect "{leaps.elapsed(before, after)}" == "1 s"
+}
