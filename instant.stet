@@ -15,17 +15,23 @@ Scale is Shown {
 }
 
 // A label on a scale. Only a LeapTable makes one, having checked that the label existed.
-pub type Instant { pub readonly label: Label, pub readonly scale: Scale }
+// A provisional instant depends on dates past that table's expiry, and so does whatever is worked
+// out from it, even on a uniform scale.
+pub type Instant {
+  pub readonly label: Label,
+  pub readonly scale: Scale,
+  pub readonly is_provisional: Bool,
+}
 
 Instant is Equal
 
 // Prints as "2016-12-31T23:59:60.25 UTC".
 Instant is Shown {
-  fn text(self) -> Text { "{@label} {@scale}" }
+  fn text(self) -> Text { "{@label} {@scale}{mark(@is_provisional)}" }
 }
 
 // True elapsed time. It can be negative, and can be more than the 292 years that would fit an Int.
-pub type Elapsed { pub readonly nanos: Span }
+pub type Elapsed { pub readonly nanos: Span, pub readonly is_provisional: Bool }
 
 // The most that two Counts can differ by.
 pub type Span = i128 where -(1 << 71) <= it <= 1 << 71
@@ -37,21 +43,30 @@ Elapsed is Shown {
   fn text(self) -> Text {
     sign = if @nanos < 0 { "-" } else { "" }
     size = @nanos.abs()
-    "{sign}{size / nanos_per_second}{labels.fraction_text(Int(size % nanos_per_second))} s"
+    fraction = labels.fraction_text(Int(size % nanos_per_second))
+    "{sign}{size / nanos_per_second}{fraction} s{mark(@is_provisional)}"
   }
 }
 
 pub type Reason = no_such_label | before_table | out_of_range
 
-// Why a table gave no answer.
-pub data Refusal { reason: Reason }
+// Why a table gave no answer. If it's provisional, a newer table might give one.
+pub data Refusal { reason: Reason, is_provisional: Bool = false }
 
 Refusal is Shown {
   fn text(self) -> Text {
-    match @reason {
+    words = match @reason {
       :no_such_label => "that time scale has no such second"
       :before_table => "the time is before the leap second table's start"
       :out_of_range => "the time is outside the years 0 to 9999"
     }
+
+    "{words}{mark(@is_provisional)}"
   }
+}
+
+const provisional_mark: Str = " (provisional)"
+
+fn mark(is_provisional: Bool) -> Str {
+  if is_provisional { provisional_mark } else { "" }
 }

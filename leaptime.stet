@@ -25,31 +25,50 @@ pub type LeapError = civil.LeapError
 const gps_lead = -19_000_000_000
 const tt_lead = 32_184_000_000
 
-pub type LeapTable { calendar: Calendar }
+pub type LeapTable { calendar: Calendar, pub readonly expires: Date }
 
 // Makes a table that covers civil time from the date `start`, on which TAI was `tai_minus_utc`
-// seconds ahead of UTC. The leaps may be in any order.
-pub fn LeapTable.new(start: Date, tai_minus_utc: i32, leaps: [Leap]) -> LeapTable fails LeapError {
-  LeapTable { calendar: Calendar.new(start, tai_minus_utc, leaps) }
+// seconds ahead of UTC. `leaps` has to have every leap second before the date `expires`, in any
+// order. It may also have guesses at later ones.
+pub fn LeapTable.new(start: Date, tai_minus_utc: i32, leaps: [Leap], expires: Date) -> LeapTable
+    fails LeapError {
+  LeapTable { calendar: Calendar.new(start, tai_minus_utc, leaps), expires }
 }
 
 // Tags a label with its scale, or fails if that scale never showed it.
 pub fn LeapTable.instant(self, label: Label, take scale: Scale) -> Instant fails Refusal {
   _ = @position(label, scale)
-  Instant { label, scale }
+  Instant { label, is_provisional: @is_past_expiry(label, scale), scale }
 }
 
 // Returns the same instant on another scale.
 pub fn LeapTable.convert(self, instant: Instant, take to: Scale) -> Instant fails Refusal {
-  position = @position(instant.label, instant.scale)
-  Instant { label: @label_at(position, to), scale: to }
+  is_in_doubt = @doubts(instant)
+  label = @label_at(@position(instant.label, instant.scale), to) catch e {
+    fail Refusal { ..e, is_provisional: e.is_provisional or is_in_doubt }
+  }
+
+  Instant { label, is_provisional: is_in_doubt or @is_past_expiry(label, to), scale: to }
 }
 
 // Returns the time that passed between two instants, on any scales. It's negative if `to` is
 // earlier.
 pub fn LeapTable.elapsed(self, from: Instant, to: Instant) -> Elapsed fails Refusal {
   start = @position(from.label, from.scale)
-  Elapsed { nanos: @position(to.label, to.scale) - start }
+  end = @position(to.label, to.scale)
+  Elapsed { nanos: end - start, is_provisional: @doubts(from) or @doubts(to) }
+}
+
+// An unmarked instant may have come from a table that expires later than this one.
+fn LeapTable.doubts(self, instant: Instant) -> Bool {
+  instant.is_provisional or @is_past_expiry(instant.label, instant.scale)
+}
+
+fn LeapTable.is_past_expiry(self, label: Label, scale: Scale) -> Bool {
+  match scale {
+    :tai | :gps | :tt => false
+    :utc => label.day >= @expires.day_number()
+  }
 }
 
 // An Instant is checked again each time that it's used, since another table may have made it.
@@ -60,7 +79,8 @@ fn LeapTable.position(self, label: Label, scale: Scale) -> Count fails Refusal {
     :tt => uniform_position(label, tt_lead)
     :utc => {
       if label.day < @calendar.first_day() { fail Refusal { reason: :before_table } }
-      @calendar.position(label) else fail Refusal { reason: :no_such_label }
+      @calendar.position(label)
+        else fail Refusal { reason: :no_such_label, is_provisional: @is_past_expiry(label, scale) }
     }
   }
 }
@@ -73,15 +93,20 @@ fn uniform_position(label: Label, lead: Int) -> Count fails Refusal {
 }
 
 fn LeapTable.label_at(self, position: Count, scale: Scale) -> Label fails Refusal {
-  label = match scale {
-    :tai => Label.from_count(position)
-    :gps => Label.from_count(position + gps_lead)
-    :tt => Label.from_count(position + tt_lead)
+  match scale {
+    :tai => uniform_label(position, 0)
+    :gps => uniform_label(position, gps_lead)
+    :tt => uniform_label(position, tt_lead)
     :utc => {
       if position < @calendar.first_position() { fail Refusal { reason: :before_table } }
-      @calendar.label_at(position)
+      @calendar.label_at(position) else fail after_last_year
     }
   }
+}
 
-  label else fail Refusal { reason: :out_of_range }
+// When civil time reaches the year 10000 depends on leap seconds past any table's expiry.
+const after_last_year = Refusal { reason: :out_of_range, is_provisional: true }
+
+fn uniform_label(position: Count, lead: Int) -> Label fails Refusal {
+  Label.from_count(position + lead) else fail Refusal { reason: :out_of_range }
 }

@@ -34,10 +34,12 @@ test "a second 60 is refused on an ordinary day, and on a uniform scale" {
   leaps = real_table()
   expect leaps.instant(label("2016-06-30", 23, 59, 60), :utc) fails Refusal {
     reason: :no_such_label,
+    is_provisional: false,
   }
 
   expect leaps.instant(label("2016-12-31", 23, 59, 60), each(Scale.tai, :gps, :tt)) fails Refusal {
     reason: :no_such_label,
+    is_provisional: false,
   }
 }
 
@@ -45,6 +47,7 @@ test "a removed second is refused, and conversions skip it" {
   leaps = table_with_removal()
   expect leaps.instant(label("2020-06-30", 23, 59, each(59, 60)), :utc) fails Refusal {
     reason: :no_such_label,
+    is_provisional: false,
   }
 
   before = leaps.instant(label("2020-07-01", 0, 0, 35, 999_999_999), :tai)
@@ -57,23 +60,30 @@ test "an instant from another table is checked again" {
   removed = real_table().instant(label("2020-06-30", 23, 59, 59), :utc)
   expect table_with_removal().convert(removed, each(Scale.tai, :utc)) fails Refusal {
     reason: :no_such_label,
+    is_provisional: false,
   }
 }
 
 test "there's no civil time before the table's start" {
   expect converted(label("1971-12-31", 23, 59, 59), :utc, :tai) fails Refusal {
     reason: :before_table,
+    is_provisional: false,
   }
 
   expect converted(label("1972-01-01", 0, 0, 9, 999_999_999), :tai, :utc) fails Refusal {
     reason: :before_table,
+    is_provisional: false,
   }
 }
 
 test "an answer outside the years 0 to 9999 is refused" {
   expect converted(label("9999-12-31", 23, 59, 59), :tai, :tt) fails Refusal {
     reason: :out_of_range,
+    is_provisional: false,
   }
 
-  expect converted(label("0000-01-01", 0, 0, 0), :tai, :gps) fails Refusal { reason: :out_of_range }
+  expect converted(label("0000-01-01", 0, 0, 0), :tai, :gps) fails Refusal {
+    reason: :out_of_range,
+    is_provisional: false,
+  }
 }

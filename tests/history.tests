@@ -12,12 +12,14 @@ pub const leap_dates = """
 pub fn date(text: Str) -> Date { Date.parse(text) else panic("not a date") }
 
 pub fn real_table() -> LeapTable {
-  LeapTable.new(date("1972-01-01"), 10, leap_dates.words().map(day => Leap { date: date(day) }))
+  leaps = leap_dates.words().map(day => Leap { date: date(day) })
+  LeapTable.new(date("1972-01-01"), 10, leaps, expires: date("2026-06-28"))
 }
 
 // No second has been removed yet, so this table makes one up.
 pub fn table_with_removal() -> LeapTable {
-  LeapTable.new(date("2017-01-01"), 37, [Leap { date: date("2020-06-30"), adjustment: :removed }])
+  removal = Leap { date: date("2020-06-30"), adjustment: :removed }
+  LeapTable.new(date("2017-01-01"), 37, [removal], expires: date("2026-06-28"))
 }
 
 pub fn label(day: Str, hour: Int, minute: Int, second: Int, nanosecond: Int = 0) -> Label {
