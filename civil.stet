@@ -31,11 +31,11 @@ pub type Day = Int where -719_528 <= it <= 2_932_897
 pub type Offset = Int where -(1 << 32) <= it <= 1 << 32
 
 // A run of days with one offset. It lasts until the next era begins.
-data Era { first_day: Day, offset: Offset }
+pub data Era { first_day: Day, offset: Offset }
 
 fn Era.first_second(self) -> Int { @first_day * seconds_per_day + @offset }
 
-pub type Calendar { eras: List<Era> } where eras.size > 0
+pub type Calendar { pub readonly eras: List<Era> } where eras.size > 0
   claim are_in_order(@eras)
 
 // Each era begins at least a day after the one before, and changes the offset by at most a second.
@@ -93,7 +93,19 @@ pub fn Calendar.new(start: Date, offset: i32, leaps: [Leap]) -> Calendar fails L
   Calendar { eras }
 }
 
+// Returns the date whose leap second began this era, which can't be a calendar's first.
+pub fn Era.leap_date(self) -> Date {
+  require @first_day > -719_528
+
+  Date.from_day_number(@first_day - 1)
+}
+
 pub fn Calendar.first_day(self) -> Day { @eras[0].first_day }
+
+pub fn Calendar.has_leap_on(self, date: Date) -> Bool {
+  day = date.day_number()
+  day >= @first_day() and @offset_on(day + 1) != @offset_on(day)
+}
 
 // Returns TAI minus UTC during a day, which doesn't yet count a leap second at that day's end.
 pub fn Calendar.offset_on(self, day: Day) -> Offset {
