@@ -1,7 +1,8 @@
 part of leaptime
 
 // TAI, GPS and TT are uniform: every day has 86,400 seconds. UTC is civil, and has leap seconds.
-pub type Scale = tai | gps | tt | utc
+// A smeared scale is one of a table's Smears, by name.
+pub type Scale = tai | gps | tt | utc | smeared(Text)
 
 Scale is Shown {
   fn text(self) -> Text {
@@ -10,6 +11,7 @@ Scale is Shown {
       :gps => "GPS"
       :tt => "TT"
       :utc => "UTC"
+      :smeared(name) => "smeared:{name}"
     }
   }
 }
@@ -48,7 +50,7 @@ Elapsed is Shown {
   }
 }
 
-pub type Reason = no_such_label | before_table | out_of_range
+pub type Reason = no_such_label | before_table | out_of_range | unknown_smear
 
 // Why a table gave no answer. If it's provisional, a newer table might give one.
 pub data Refusal { reason: Reason, is_provisional: Bool = false }
@@ -57,8 +59,9 @@ Refusal is Shown {
   fn text(self) -> Text {
     words = match @reason {
       :no_such_label => "that time scale has no such second"
-      :before_table => "the time is before the leap second table's start"
+      :before_table => "the time is earlier than the leap second table covers"
       :out_of_range => "the time is outside the years 0 to 9999"
+      :unknown_smear => "the leap second table has no smear of that name"
     }
 
     "{words}{mark(@is_provisional)}"

@@ -12,6 +12,7 @@ must only panic explicitly
 import time { Date }
 import ./civil { Calendar }
 import ./label as labels { nanos_per_second }
+import ./smear as smearing { Clock }
 
 pub type Count = labels.Count
 
@@ -20,19 +21,38 @@ pub type NanosOfDay = labels.NanosOfDay
 pub type Leap = civil.Leap
 pub type Adjustment = civil.Adjustment
 pub type LeapError = civil.LeapError
+pub type Smear = smearing.Smear
+pub type Window = smearing.Window
+pub type SmearError = smearing.SmearError
+pub type SmearProblem = smearing.SmearProblem
+
+// The 24-hour smear that Google's and Amazon's time servers use.
+pub const noon_to_noon: Window = Window { seconds_before: 43_200, seconds_after: 43_200 }
 
 // How far GPS time and Terrestrial Time are ahead of TAI, in nanoseconds, by definition.
 const gps_lead = -19_000_000_000
 const tt_lead = 32_184_000_000
 
-pub type LeapTable { calendar: Calendar, pub readonly expires: Date }
+pub type LeapTable { calendar: Calendar, clocks: Map<Text, Clock>, pub readonly expires: Date }
 
 // Makes a table that covers civil time from the date `start`, on which TAI was `tai_minus_utc`
 // seconds ahead of UTC. `leaps` has to have every leap second before the date `expires`, in any
 // order. It may also have guesses at later ones.
-pub fn LeapTable.new(start: Date, tai_minus_utc: i32, leaps: [Leap], expires: Date) -> LeapTable
-    fails LeapError {
-  LeapTable { calendar: Calendar.new(start, tai_minus_utc, leaps), expires }
+pub fn LeapTable.new(
+  start: Date,
+  tai_minus_utc: i32,
+  leaps: [Leap],
+  expires: Date,
+  smears: [Smear] = [],
+) -> LeapTable fails LeapError | SmearError {
+  calendar = Calendar.new(start, tai_minus_utc, leaps)
+  var clocks = Map<Text, Clock>()
+  for smear in smears {
+    if clocks.has(smear.name) { fail smear.error(:name_taken) }
+    clocks[smear.name] = Clock.new(smear, calendar, expires)
+  }
+
+  LeapTable { calendar, clocks, expires }
 }
 
 // Tags a label with its scale, or fails if that scale never showed it.
@@ -41,10 +61,11 @@ pub fn LeapTable.instant(self, label: Label, take scale: Scale) -> Instant fails
   Instant { label, is_provisional: @is_past_expiry(label, scale), scale }
 }
 
-// Returns the same instant on another scale.
+// Returns the same instant on another scale. Inside a smearing window, that's rounded to the
+// nanosecond.
 pub fn LeapTable.convert(self, instant: Instant, take to: Scale) -> Instant fails Refusal {
   is_in_doubt = @doubts(instant)
-  label = @label_at(@position(instant.label, instant.scale), to) catch e {
+  label = @relabel(instant.label, instant.scale, to) catch e {
     fail Refusal { ..e, is_provisional: e.is_provisional or is_in_doubt }
   }
 
@@ -59,6 +80,13 @@ pub fn LeapTable.elapsed(self, from: Instant, to: Instant) -> Elapsed fails Refu
   Elapsed { nanos: end - start, is_provisional: @doubts(from) or @doubts(to) }
 }
 
+fn LeapTable.relabel(self, label: Label, from: Scale, to: Scale) -> Label fails Refusal {
+  position = @position(label, from)
+
+  // A trip through TAI could move a smeared label by a nanosecond.
+  if from == to { label } else { @label_at(position, to) }
+}
+
 // An unmarked instant may have come from a table that expires later than this one.
 fn LeapTable.doubts(self, instant: Instant) -> Bool {
   instant.is_provisional or @is_past_expiry(instant.label, instant.scale)
@@ -68,6 +96,7 @@ fn LeapTable.is_past_expiry(self, label: Label, scale: Scale) -> Bool {
   match scale {
     :tai | :gps | :tt => false
     :utc => label.day >= @expires.day_number()
+    :smeared(name) => @clocks.get(name) is some(clock) and label.count() >= clock.first_provisional
   }
 }
 
@@ -82,7 +111,17 @@ fn LeapTable.position(self, label: Label, scale: Scale) -> Count fails Refusal {
       @calendar.position(label)
         else fail Refusal { reason: :no_such_label, is_provisional: @is_past_expiry(label, scale) }
     }
+    :smeared(name) => {
+      clock = @clock(name)
+      if label.is_leap_second() { fail Refusal { reason: :no_such_label } }
+      if label.count() < clock.first_reading { fail Refusal { reason: :before_table } }
+      clock.ramps.position(label.count())
+    }
   }
+}
+
+fn LeapTable.clock(self, name: Str) -> read Clock fails Refusal {
+  @clocks.get(name) else fail Refusal { reason: :unknown_smear }
 }
 
 fn uniform_position(label: Label, lead: Int) -> Count fails Refusal {
@@ -100,6 +139,12 @@ fn LeapTable.label_at(self, position: Count, scale: Scale) -> Label fails Refusa
     :utc => {
       if position < @calendar.first_position() { fail Refusal { reason: :before_table } }
       @calendar.label_at(position) else fail after_last_year
+    }
+    :smeared(name) => {
+      clock = @clock(name)
+      reading = clock.ramps.reading(position)
+      if reading < clock.first_reading { fail Refusal { reason: :before_table } }
+      Label.from_count(reading) else fail after_last_year
     }
   }
 }

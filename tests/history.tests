@@ -1,6 +1,6 @@
 // The real leap seconds, and shorthand for the other tests.
 
-import leaptime { Label, Leap, LeapTable }
+import leaptime { Label, Leap, LeapTable, Smear, Window, noon_to_noon }
 import time { Date }
 
 pub const leap_dates = """
@@ -11,15 +11,24 @@ pub const leap_dates = """
 
 pub fn date(text: Str) -> Date { Date.parse(text) else panic("not a date") }
 
+fn smears() -> List<Smear> {
+  [
+    Smear { name: "noon", window: noon_to_noon },
+    Smear { name: "sls", window: Window { seconds_before: 1000, seconds_after: 0 } },
+    Smear { name: "late", window: Window { seconds_before: 0, seconds_after: 2000 } },
+    Smear { name: "slow", window: Window { seconds_before: 3 * 86_400, seconds_after: 0 } },
+  ]
+}
+
 pub fn real_table() -> LeapTable {
   leaps = leap_dates.words().map(day => Leap { date: date(day) })
-  LeapTable.new(date("1972-01-01"), 10, leaps, expires: date("2026-06-28"))
+  LeapTable.new(date("1972-01-01"), 10, leaps, expires: date("2026-06-28"), smears: smears())
 }
 
 // No second has been removed yet, so this table makes one up.
 pub fn table_with_removal() -> LeapTable {
   removal = Leap { date: date("2020-06-30"), adjustment: :removed }
-  LeapTable.new(date("2017-01-01"), 37, [removal], expires: date("2026-06-28"))
+  LeapTable.new(date("2017-01-01"), 37, [removal], expires: date("2026-06-28"), smears: smears())
 }
 
 pub fn label(day: Str, hour: Int, minute: Int, second: Int, nanosecond: Int = 0) -> Label {
