@@ -1,12 +1,15 @@
 // What a clock shows, without regard to which clock it is.
 
+part label_text
+
 import time { Date, DayNumber }
 
 pub const seconds_per_day = 86_400
 pub const nanos_per_second = 1_000_000_000
 pub const nanos_per_day = seconds_per_day * nanos_per_second
 
-const last_minute = 24 * 60 - 1
+const minutes_per_day = 24 * 60
+const last_minute = minutes_per_day - 1
 
 // Nanoseconds since midnight, with room for an inserted second.
 pub type NanosOfDay = Int where 0 <= it < nanos_per_day + nanos_per_second

@@ -39,3 +39,47 @@ test shown_from_count {
   -62_167_219_200_000_000_000 => "0000-01-01T00:00:00"
   -62_167_219_200_000_000_001 => none
 }
+
+fn reprinted(text: Str) -> Text? { "{try Label.parse(text)}" }
+
+test reprinted {
+  "2016-12-31T23:59:60"               => "2016-12-31T23:59:60"
+  "2016-12-31 23:59:60.250"           => "2016-12-31T23:59:60.25"
+  "2016-12-31t23:59:60z"              => "2016-12-31T23:59:60"
+  "2016-12-31T23:59:60.123456789000Z" => "2016-12-31T23:59:60.123456789"
+  "2017-01-01T08:59:60+09:00"         => "2016-12-31T23:59:60"
+  "2017-01-01T05:44:60.5+05:45"       => "2016-12-31T23:59:60.5"
+  "1990-12-31T15:59:60-08:00"         => "1990-12-31T23:59:60"
+  "2016-12-31T20:00:00-08:00"         => "2017-01-01T04:00:00"
+}
+
+test "text that isn't a label is refused" {
+  text = each(
+    "",
+    "Z",
+    "2016-12-31",
+    "2016-12-31T23:59",
+    "2016-12-31_23:59:59",
+    "2016-12-31T23.59:59",
+    "2016-12-31T23:59.59",
+    "2015-02-29T00:00:00",
+    "2016-12-31T24:00:00",
+    "2016-12-31T22:60:00",
+    "2016-12-31T23:59:61",
+    "2016-12-31T12:59:60",
+    "2016-12-31T23:59:+1",
+    "2016-12-31T23:59:591",
+    "2016-12-31T23:59:59.",
+    "2016-12-31T23:59:59.5x",
+    "2016-12-31T23:59:59.0000000001",
+    "2016-12-31T23:59:60+09:00",
+    "2016-12-31T23:59:59+24:00",
+    "2016-12-31T23:59:59+09:00Z",
+    "0000-01-01T00:00:00+00:01",
+    "9999-12-31T23:59:59-00:01",
+  )
+
+  expect Label.parse(text) is none
+}
+
+test "a label reads back from its text" (label: Label) { expect Label.parse("{label}") == label }
