@@ -16,6 +16,20 @@ Scale is Shown {
   }
 }
 
+// Reads a scale's name as it's printed.
+pub fn Scale.parse(text: Str) -> Scale? {
+  match text {
+    "TAI" => :tai
+    "GPS" => :gps
+    "TT" => :tt
+    "UTC" => :utc
+    else => {
+      name = try text.strip_prefix("smeared:")
+      if smearing.is_name(name) { :smeared(name) } else { none }
+    }
+  }
+}
+
 // A label on a scale. Only a LeapTable makes one, having checked that the label existed.
 // A provisional instant depends on dates past that table's expiry, and so does whatever is worked
 // out from it, even on a uniform scale.
@@ -30,6 +44,26 @@ Instant is Equal
 // Prints as "2016-12-31T23:59:60.25 UTC".
 Instant is Shown {
   fn text(self) -> Text { "{@label} {@scale}{mark(@is_provisional)}" }
+}
+
+// Reads an instant as it's printed, or an RFC 3339 time such as 2016-12-31T23:59:60Z, which is in
+// UTC unless a scale follows it. Fails if its scale never showed that label.
+pub fn LeapTable.parse(self, text: Str) -> Instant fails Refusal {
+  (label, scale) = parse_tagged(text.trim_suffix(provisional_mark))
+    else fail Refusal { reason: :malformed }
+  var instant = @instant(label, scale)
+  if text.ends_with(provisional_mark) { instant.is_provisional = true }
+  instant
+}
+
+fn parse_tagged(text: Str) -> (Label, Scale)? {
+  (front, last_word) = text.cut_last(' ')
+  if last_word is some(word) and Scale.parse(word) is some(scale) {
+    return (try Label.parse(front), scale)
+  }
+
+  // A bare label is refused, since the wrong guess at its scale could be off by a minute.
+  if labels.has_zone(text) { (try Label.parse(text), :utc) } else { none }
 }
 
 // True elapsed time. It can be negative, and can be more than the 292 years that would fit an Int.
@@ -50,7 +84,7 @@ Elapsed is Shown {
   }
 }
 
-pub type Reason = no_such_label | before_table | out_of_range | unknown_smear
+pub type Reason = malformed | no_such_label | before_table | out_of_range | unknown_smear
 
 // Why a table gave no answer. If it's provisional, a newer table might give one.
 pub data Refusal { reason: Reason, is_provisional: Bool = false }
@@ -58,6 +92,7 @@ pub data Refusal { reason: Reason, is_provisional: Bool = false }
 Refusal is Shown {
   fn text(self) -> Text {
     words = match @reason {
+      :malformed => "expected a date, a time and a scale, as in 2016-12-31T23:59:60.5 UTC"
       :no_such_label => "that time scale has no such second"
       :before_table => "the time is earlier than the leap second table covers"
       :out_of_range => "the time is outside the years 0 to 9999"

@@ -1,0 +1,46 @@
+import leaptime { Label, Reason, Scale }
+import ./history { real_table }
+
+fn reprinted(text: Str) -> Text { "{real_table().parse(text)}" }
+
+test reprinted {
+  "2016-12-31T23:59:60.5 UTC"             => "2016-12-31T23:59:60.5 UTC"
+  "2016-12-31 23:59:60Z"                  => "2016-12-31T23:59:60 UTC"
+  "2017-01-01T08:59:60+09:00"             => "2016-12-31T23:59:60 UTC"
+  "2017-01-01 00:00:17.000 GPS"           => "2017-01-01T00:00:17 GPS"
+  "2017-01-01T00:00:00Z smeared:noon"     => "2017-01-01T00:00:00 smeared:noon"
+  "2030-01-01T00:00:00Z"                  => "2030-01-01T00:00:00 UTC (provisional)"
+  "2030-01-01T00:00:37 TAI"               => "2030-01-01T00:00:37 TAI"
+  "2030-01-01T00:00:37 TAI (provisional)" => "2030-01-01T00:00:37 TAI (provisional)"
+}
+
+fn refusal(text: Str) -> Reason? {
+  leaps = real_table()
+  _ = leaps.parse(text) catch e { return e.reason }
+  none
+}
+
+test refusal {
+  ""                                  => :malformed
+  "UTC"                               => :malformed
+  "2016-12-31T23:59:59"               => :malformed
+  "2016-12-31 23:59:59"               => :malformed
+  "2016-12-31T23:59:59Z EST"          => :malformed
+  "2016-12-31T23:59:59 smeared:"      => :malformed
+  "2016-02-30T00:00:00 UTC"           => :malformed
+  "2015-12-31T23:59:60Z"              => :no_such_label
+  "2016-12-31T23:59:60 TT"            => :no_such_label
+  "2016-12-31T23:59:59 smeared:other" => :unknown_smear
+  "1971-12-31T23:59:60 UTC"           => :before_table
+}
+
+test "an instant reads back from its text, with its mark" (label: Label) {
+  leaps = real_table()
+  scales: List<Scale> = [:tai, :gps, :tt, :utc, :smeared("noon")]
+  for from in scales {
+    for to in scales {
+      instant = leaps.convert(leaps.instant(label, from), to) catch _ { continue }
+      expect leaps.parse("{instant}") == instant
+    }
+  }
+}
