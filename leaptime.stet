@@ -5,13 +5,14 @@
 
 pub module
 
-part instant
+part instant, promises, proofs/positions
 
 must only panic explicitly
 
 import time { Date }
 import ./civil { Calendar }
 import ./label as labels { nanos_per_second }
+import ./ramp
 import ./smear as smearing { Clock }
 
 pub type Count = labels.Count
