@@ -46,6 +46,10 @@ pub fn LeapTable.new(
   expires: Date,
   smears: [Smear] = [],
 ) -> LeapTable fails LeapError | SmearError {
+  claim if succeeds {
+    result.is_made_from(start, tai_minus_utc, leaps) and result.expires == expires
+  }
+
   calendar = Calendar.new(start, tai_minus_utc, leaps)
   var clocks = Map<Text, Clock>()
   for smear in smears {
@@ -58,6 +62,8 @@ pub fn LeapTable.new(
 
 // Tags a label with its scale, or fails if that scale never showed it.
 pub fn LeapTable.instant(self, label: Label, take scale: Scale) -> Instant fails Refusal {
+  claim if succeeds { result.label == label and result.scale == old scale }
+
   _ = @position(label, scale)
   Instant { label, is_provisional: @is_past_expiry(label, scale), scale }
 }
@@ -65,6 +71,8 @@ pub fn LeapTable.instant(self, label: Label, take scale: Scale) -> Instant fails
 // Returns the same instant on another scale. Inside a smearing window, that's rounded to the
 // nanosecond.
 pub fn LeapTable.convert(self, instant: Instant, take to: Scale) -> Instant fails Refusal {
+  claim if succeeds and instant.is_provisional { result.is_provisional }
+
   is_in_doubt = @doubts(instant)
   label = @relabel(instant.label, instant.scale, to) catch e {
     fail Refusal { ..e, is_provisional: e.is_provisional or is_in_doubt }
@@ -76,6 +84,8 @@ pub fn LeapTable.convert(self, instant: Instant, take to: Scale) -> Instant fail
 // Returns the time that passed between two instants, on any scales. It's negative if `to` is
 // earlier.
 pub fn LeapTable.elapsed(self, from: Instant, to: Instant) -> Elapsed fails Refusal {
+  claim if succeeds and (from.is_provisional or to.is_provisional) { result.is_provisional }
+
   start = @position(from.label, from.scale)
   end = @position(to.label, to.scale)
   Elapsed { nanos: end - start, is_provisional: @doubts(from) or @doubts(to) }

@@ -81,3 +81,102 @@ pub proof fn time_order_is_kept(
     if new_b.label < new_a.label { positions_rise(leaps, to_b, new_b.label, new_a.label) }
   }
 }
+
+// The table was made from this start, this offset and these leap seconds.
+pub spec fn LeapTable.is_made_from(self, start: Date, tai_minus_utc: Int, leaps: [Leap]) -> Bool {
+  @calendar.first_day() == start.day_number() and every day: civil.Day {
+    if day >= @calendar.first_day() {
+      @calendar.offset_on(day) == tai_minus_utc + civil.net_before(leaps, day)
+    }
+  }
+}
+
+// A UTC label is accepted exactly if it's from the table's start on, and falls within its day,
+// which has 86,400 seconds plus that day's leap second.
+pub proof fn only_real_labels_are_accepted(
+  leaps: LeapTable,
+  start: Date,
+  offset: Int,
+  listed: [Leap],
+  label: Label,
+) {
+  require leaps.is_made_from(start, offset, listed)
+
+  spec leap = civil.net_before(listed, label.day + 1) - civil.net_before(listed, label.day)
+  claim (leaps.instant(label, :utc) returns _)
+    == (label.day >= start.day_number() and label.nanos < (86_400 + leap) * 1_000_000_000)
+}
+
+// The time between two UTC instants is the difference of their labels, plus each leap second
+// between.
+pub proof fn each_leap_counts_once(
+  leaps: LeapTable,
+  start: Date,
+  offset: Int,
+  listed: [Leap],
+  a: Instant,
+  b: Instant,
+) {
+  require leaps.is_made_from(start, offset, listed), a.scale == :utc, b.scale == :utc
+  require leaps.instant(a.label, :utc) returns _, leaps.instant(b.label, :utc) returns _
+
+  spec between = civil.net_before(listed, b.label.day) - civil.net_before(listed, a.label.day)
+  spec seconds = (b.label.day - a.label.day) * 86_400 + between
+  claim leaps.elapsed(a, b).nanos == seconds * 1_000_000_000 + b.label.nanos - a.label.nanos
+}
+
+// An instant's TAI label is its UTC label plus the table's offset on that day.
+pub proof fn tai_is_utc_plus_offset(
+  leaps: LeapTable,
+  start: Date,
+  offset: Int,
+  listed: [Leap],
+  utc: Instant,
+) {
+  require leaps.is_made_from(start, offset, listed), utc.scale == :utc
+  require leaps.instant(utc.label, :utc) returns _
+
+  spec count =
+    utc.label.count() + (offset + civil.net_before(listed, utc.label.day)) * 1_000_000_000
+  claim if Count.of(count) is some(exact) and Label.from_count(exact) is some(label) {
+    leaps.convert(utc, :tai).label == label
+  }
+}
+
+// The two tables have the same start, and the same leap seconds before the older one's expiry.
+pub spec fn LeapTable.agrees_with(self, older: LeapTable) -> Bool {
+  @calendar.first_day() == older.calendar.first_day() and every day: civil.Day {
+    if @calendar.first_day() <= day <= older.expires.day_number() {
+      @calendar.offset_on(day) == older.calendar.offset_on(day)
+    }
+  }
+}
+
+// Whatever leap seconds are announced later, an unmarked conversion between uniform and civil time
+// gives the same label.
+pub proof fn firm_conversion_stands(older: LeapTable, newer: LeapTable, start: Instant, to: Scale) {
+  require newer.agrees_with(older), start.scale is not :smeared(_), to is not :smeared(_)
+
+  claim if older.convert(start, to) returns answer and not answer.is_provisional {
+    newer.convert(start, to).label == answer.label
+  }
+
+  if older.convert(start, to) returns answer and not answer.is_provisional {
+    firm_position_stands(older, newer, start.scale, start.label)
+    firm_position_stands(older, newer, to, answer.label)
+    conversion_keeps_the_moment(older, start, to)
+    position_leads_back(newer, to, answer.label)
+  }
+}
+
+// The same goes for an unmarked elapsed time.
+pub proof fn firm_elapsed_time_stands(older: LeapTable, newer: LeapTable, a: Instant, b: Instant) {
+  require newer.agrees_with(older), a.scale is not :smeared(_), b.scale is not :smeared(_)
+
+  claim if older.elapsed(a, b) returns span and not span.is_provisional {
+    newer.elapsed(a, b).nanos == span.nanos
+  }
+
+  firm_position_stands(older, newer, a.scale, a.label)
+  firm_position_stands(older, newer, b.scale, b.label)
+}
