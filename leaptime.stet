@@ -154,7 +154,10 @@ fn LeapTable.label_at(self, position: Count, scale: Scale) -> Label fails Refusa
     :smeared(name) => {
       clock = @clock(name)
       reading = clock.ramps.reading(position)
-      if reading < clock.first_reading { fail Refusal { reason: :before_table } }
+      if reading < clock.first_reading {
+        fail Refusal { reason: :before_table, is_provisional: reading >= clock.first_provisional }
+      }
+
       Label.from_count(reading) else fail after_last_year
     }
   }

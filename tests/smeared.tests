@@ -81,3 +81,12 @@ test "two smears can't share a name" {
   smear = Smear { name: "a", window: noon_to_noon }
   expect table_with([smear, smear]) fails SmearError { name: "a", problem: :name_taken }
 }
+
+// Without the guessed leap second, the clock would already show its first reading.
+test "where a smeared scale starts is provisional if it depends on a guess" {
+  day = date("2030-06-30")
+  smear = Smear { name: "a", window: Window { seconds_before: 200_000, seconds_after: 5 } }
+  leaps = LeapTable.new(day, 0, [Leap { date: day }], expires: day, smears: [smear])
+  expect outcome(leaps, label("2030-06-30", 0, 0, 5), :tai, :smeared("a"))
+    == "the time is earlier than the leap second table covers (provisional)"
+}
