@@ -89,6 +89,10 @@ pub type Reason = malformed | no_such_label | before_table | out_of_range | unkn
 // Why a table gave no answer. If it's provisional, a newer table might give one.
 pub data Refusal { reason: Reason, is_provisional: Bool = false }
 
+fn Refusal.marked_if(self, is_in_doubt: Bool) -> Refusal {
+  Refusal { ..self, is_provisional: @is_provisional or is_in_doubt }
+}
+
 Refusal is Shown {
   fn text(self) -> Text {
     words = match @reason {

@@ -74,9 +74,7 @@ pub fn LeapTable.convert(self, instant: Instant, take to: Scale) -> Instant fail
   claim if succeeds and instant.is_provisional { result.is_provisional }
 
   is_in_doubt = @doubts(instant)
-  label = @relabel(instant.label, instant.scale, to) catch e {
-    fail Refusal { ..e, is_provisional: e.is_provisional or is_in_doubt }
-  }
+  label = @relabel(instant.label, instant.scale, to) catch e { fail e.marked_if(is_in_doubt) }
 
   Instant { label, is_provisional: is_in_doubt or @is_past_expiry(label, to), scale: to }
 }
@@ -86,8 +84,8 @@ pub fn LeapTable.convert(self, instant: Instant, take to: Scale) -> Instant fail
 pub fn LeapTable.elapsed(self, from: Instant, to: Instant) -> Elapsed fails Refusal {
   claim if succeeds and (from.is_provisional or to.is_provisional) { result.is_provisional }
 
-  start = @position(from.label, from.scale)
-  end = @position(to.label, to.scale)
+  start = @position(from.label, from.scale) catch e { fail e.marked_if(from.is_provisional) }
+  end = @position(to.label, to.scale) catch e { fail e.marked_if(to.is_provisional) }
   Elapsed { nanos: end - start, is_provisional: @doubts(from) or @doubts(to) }
 }
 

@@ -54,3 +54,14 @@ test "where civil time ends is provisional" {
     is_provisional: true,
   }
 }
+
+test "refusing a provisional instant is provisional too" {
+  older =
+    LeapTable.new(date("2017-01-01"), 37, [Leap { date: date("2020-06-30") }], date("2018-01-01"))
+  guess = older.parse("2020-06-30T23:59:60Z")
+  newer = real_table()
+  firm = newer.parse("2020-01-01T00:00:00Z")
+  expect newer.convert(guess, :tai) fails Refusal { is_provisional: true, .. }
+  expect newer.elapsed(guess, firm) fails Refusal { is_provisional: true, .. }
+  expect newer.elapsed(firm, guess) fails Refusal { is_provisional: true, .. }
+}
