@@ -1,0 +1,31 @@
+// Uses the largest table that there can be, which has a leap second on every day of the years 0 to
+// 9999, and a smear whose windows all touch.
+
+import leaptime { Label, Leap, LeapTable, Smear }
+import time { Date }
+
+const first_day = -719_528
+const days = 3_652_425
+
+fn check(holds: Bool, what: Str) {
+  if not holds { panic("{what}") }
+}
+
+fn main() {
+  listed = List.filled_by(days, i => Leap { date: Date.from_day_number(first_day + days - 1 - i) })
+  (start, end) = (listed[days - 1].date, listed[0].date)
+  smear = Smear { name: "noon", window: leaptime.noon_to_noon }
+  leaps = LeapTable.new(start, 0, listed, expires: end, smears: [smear])
+
+  span = leaps.elapsed(leaps.parse("0000-01-01T00:00:00Z"), leaps.parse("9999-12-31T23:59:60Z"))
+  check(span.nanos == (i128(days) * 86_401 - 1) * 1_000_000_000, "every leap second is counted")
+
+  // TAI ends up 42 days ahead, so the last weeks of UTC have no TAI label.
+  for day in first_day..first_day + days - 43 by 37 {
+    label = Label { day, nanos: 86_400_500_000_000 }
+    leap = leaps.parse("{label} UTC")
+    check(leaps.convert(leaps.convert(leap, :tai), :utc) == leap, "a round trip is exact")
+    smeared = leaps.convert(leap, :smeared("noon"))
+    check(smeared.label == Label { day: day + 1, nanos: 0 }, "a smear is half done at midnight")
+  }
+}
