@@ -74,9 +74,7 @@ pub fn Calendar.new(start: Date, offset: i32, leaps: [Leap]) -> Calendar fails L
   var eras: List<Era> = [Era { first_day, offset }]
   for at, leap in in_order {
     invariant eras.size > 0 and are_in_order(eras)
-    invariant eras[0] == Era { first_day, offset }
     invariant eras[eras.size - 1].offset == offset + in_order[..at].sum(l => l.adjustment.seconds)
-    invariant every l in in_order[..at] { l.date.day_number() < eras[eras.size - 1].first_day }
     invariant every day: Day {
       every i in 0..eras.size {
         if is_era_of(eras, i, day) { eras[i].offset == offset + net_before(in_order[..at], day) }
@@ -163,6 +161,5 @@ pub fn Calendar.label_at(self, position: Count) -> Label? {
   claim if result is some(label) { label.day >= @first_day() and @position(label) == position }
 
   day = try @day_at(Int(position.floor_div(nanos_per_second)))
-  proof days_are_about_equal(self, day, day + 1)
   Label { day, nanos: NanosOfDay(position - i128(@midnight(day)) * nanos_per_second) }
 }

@@ -15,9 +15,8 @@ import ./label as labels { nanos_per_second }
 import ./ramp
 import ./smear as smearing { Clock }
 
-pub type Count = labels.Count
-
 pub type Label = labels.Label
+pub type Count = labels.Count
 pub type NanosOfDay = labels.NanosOfDay
 pub type Leap = civil.Leap
 pub type Adjustment = civil.Adjustment
@@ -75,7 +74,6 @@ pub fn LeapTable.convert(self, instant: Instant, take to: Scale) -> Instant fail
 
   is_in_doubt = @doubts(instant)
   label = @relabel(instant.label, instant.scale, to) catch e { fail e.marked_if(is_in_doubt) }
-
   Instant { label, is_provisional: is_in_doubt or @is_past_expiry(label, to), scale: to }
 }
 

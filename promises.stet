@@ -16,9 +16,6 @@ pub proof fn round_trip_is_exact(leaps: LeapTable, start: Instant, via: Scale) {
   }
 
   position_leads_back(leaps, start.scale, start.label)
-  if leaps.position(start.label, start.scale) returns position {
-    label_leads_back(leaps, via, position)
-  }
 }
 
 // On each scale, a later label is a later instant. Only a smeared scale has ties.
@@ -163,8 +160,6 @@ pub proof fn firm_conversion_stands(older: LeapTable, newer: LeapTable, start: I
 
   if older.convert(start, to) returns answer and not answer.is_provisional {
     firm_position_stands(older, newer, start.scale, start.label)
-    firm_position_stands(older, newer, to, answer.label)
-    conversion_keeps_the_moment(older, start, to)
     position_leads_back(newer, to, answer.label)
   }
 }
@@ -176,7 +171,4 @@ pub proof fn firm_elapsed_time_stands(older: LeapTable, newer: LeapTable, a: Ins
   claim if older.elapsed(a, b) returns span and not span.is_provisional {
     newer.elapsed(a, b).nanos == span.nanos
   }
-
-  firm_position_stands(older, newer, a.scale, a.label)
-  firm_position_stands(older, newer, b.scale, b.label)
 }

@@ -37,7 +37,6 @@ proof fn label_is_latest(leaps: LeapTable, scale: Scale, position: Count, other:
   if scale is :smeared(name) and leaps.clocks.get(name) is some(clock) {
     ramp.position_is_first_showing(clock.ramps, other.count(), position)
   } else if leaps.label_at(position, scale) returns label {
-    label_leads_back(leaps, scale, position)
     if other < label { positions_rise(leaps, scale, other, label) }
     if label < other { positions_rise(leaps, scale, label, other) }
   }
