@@ -62,7 +62,7 @@ These hold for every table and instant. Most are in promises.stet.
 - The time between two UTC instants counts each of your leap seconds between them once, and converting one to TAI adds your table's offset for that day.
 - An unmarked conversion or elapsed time on uniform and civil scales is the same under any table that has the same start and agrees with yours up to its expiry. A mark is never lost by converting or subtracting.
 - The arithmetic of a smeared clock never runs backward, jumps or stalls (ramp.stet). It stays within a second of UTC, and agrees with it outside the windows that you gave (smear.stet). That a scale's name leads to the right clock is only tested.
-- No index or sum in the package goes out of range.
+- No call panics, whatever its input.
 
 ## What's only tested
 - Reading and printing text.

@@ -7,7 +7,7 @@ pub module
 
 part instant, promises, proofs/positions
 
-must only panic explicitly
+must not panic
 
 import time { Date }
 import ./civil { Calendar }
