@@ -42,3 +42,12 @@ test "a day can't have two leap seconds" {
   leaps = [Leap { date: day }, Leap { date: date("1972-12-31") }, again]
   expect Calendar.new(date("1972-01-01"), 10, leaps) fails :listed_twice(day)
 }
+
+test "a day has a leap second only if one is listed, even the first day" {
+  leaps = [
+    Leap { date: date("1970-01-01") },
+    Leap { date: date("1970-01-03"), adjustment: :removed },
+  ]
+  calendar = Calendar.new(date("1970-01-01"), 10, leaps)
+  expect [-1, 0, 1, 2, 3].filter(day => calendar.has_leap_on(Date.from_day_number(day))) == [0, 2]
+}

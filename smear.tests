@@ -59,3 +59,15 @@ test "a clock is known only where no unlisted leap second could reach it" {
   expect long.first_reading == 2 * hour * nanos_per_second
   expect long.first_provisional == 18 * day * nanos_per_second
 }
+
+test "the widest window sets where a clock is known, whichever one that is" {
+  (narrow, wide) = (window(hour, hour), window(3 * day, 2 * hour))
+  (usual, first, second) =
+    each((wide, narrow, narrow), (narrow, wide, narrow), (narrow, narrow, wide))
+  leaps = [Leap { date: january(5) }, Leap { date: january(15) }]
+  exceptions = Map.of_pairs([(january(5), first), (january(15), second)])
+  smear = Smear { name: "a", window: usual, exceptions }
+  clock = Clock.new(smear, Calendar.new(january(1), 10, leaps), expires: january(21))
+  expect clock.first_reading == 2 * hour * nanos_per_second
+  expect clock.first_provisional == 18 * day * nanos_per_second
+}

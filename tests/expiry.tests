@@ -1,4 +1,4 @@
-import leaptime { Label, Leap, LeapTable, Refusal, Scale }
+import leaptime { Label, Leap, LeapTable, Refusal, Scale, Smear, noon_to_noon }
 import ./history { date, label, real_table }
 
 fn converted(shown: Label, from: Scale, to: Scale) -> Text {
@@ -28,11 +28,31 @@ test "the mark survives a trip through uniform scales" {
   expect not leaps.elapsed(firm, firm).is_provisional
 }
 
+fn table_until_2018(tai_minus_utc: i32) -> LeapTable {
+  smear = Smear { name: "noon", window: noon_to_noon }
+  LeapTable.new(date("2017-01-01"), tai_minus_utc, [], date("2018-01-01"), [smear])
+}
+
 test "an older table marks what a newer one was sure of" {
-  older = LeapTable.new(date("2017-01-01"), 37, [], expires: date("2018-01-01"))
-  firm = real_table().instant(label("2020-01-01", 0, 0, 0), :utc)
+  older = table_until_2018(37)
+  firm = real_table().instant(label("2020-01-01", 0, 0, 0), each(Scale.utc, :smeared("noon")))
   expect not firm.is_provisional
   expect older.convert(firm, :tai).is_provisional and older.elapsed(firm, firm).is_provisional
+
+  uniform = older.parse("2017-06-01T00:00:00 TAI")
+  expect older.elapsed(firm, uniform).is_provisional and older.elapsed(uniform, firm).is_provisional
+}
+
+test "an older table marks its refusal of what a newer one was sure of" {
+  newer = LeapTable.new(date("2017-01-01"), 37, [], expires: date("9999-12-31"))
+  firm = newer.parse("9999-12-30T23:59:59Z")
+  expect not firm.is_provisional
+
+  // This table puts TAI two days ahead, and so in the year 10000.
+  expect table_until_2018(172_800).convert(firm, :tai) fails Refusal {
+    reason: :out_of_range,
+    is_provisional: true,
+  }
 }
 
 test "a leap second that's listed past the expiry is a guess" {
@@ -42,14 +62,15 @@ test "a leap second that's listed past the expiry is a guess" {
   expect "{leap}" == "2030-06-30T23:59:60 UTC (provisional)"
 }
 
-test "where civil time ends is provisional" {
+test "where civil or smeared time ends is provisional" {
   leaps = real_table()
-  last = leaps.instant(label("9999-12-31", 23, 59, 59), :utc)
+  scale = each(Scale.utc, :smeared("noon"))
+  last = leaps.instant(label("9999-12-31", 23, 59, 59), scale)
   expect leaps.convert(last, :tai) fails Refusal { reason: :out_of_range, is_provisional: true }
-  expect leaps.convert(leaps.instant(last.label, :gps), :utc).is_provisional
+  expect leaps.convert(leaps.instant(last.label, :gps), scale).is_provisional
 
-  ahead = LeapTable.new(date("2017-01-01"), -1, [], expires: date("2018-01-01"))
-  expect ahead.convert(ahead.instant(last.label, :tai), :utc) fails Refusal {
+  ahead = table_until_2018(-1)
+  expect ahead.convert(ahead.instant(last.label, :tai), scale) fails Refusal {
     reason: :out_of_range,
     is_provisional: true,
   }

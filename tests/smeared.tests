@@ -77,6 +77,15 @@ test "a clock may have used another window for one leap second" {
     == "2016-12-31T18:00:00.25 UTC"
 }
 
+test "an exception may be for a leap second on the table's first day" {
+  day = date("2016-12-31")
+  exceptions = Map.of_pairs([(day, Window { seconds_before: 1000, seconds_after: 0 })])
+  smear = Smear { name: "a", window: noon_to_noon, exceptions }
+  leaps = LeapTable.new(day, 36, [Leap { date: day }], date("2018-01-01"), [smear])
+  expect outcome(leaps, label("2016-12-31", 23, 59, 59), :smeared("a"), :utc)
+    == "2016-12-31T23:59:59.999 UTC"
+}
+
 test "two smears can't share a name" {
   smear = Smear { name: "a", window: noon_to_noon }
   expect table_with([smear, smear]) fails SmearError { name: "a", problem: :name_taken }

@@ -10,6 +10,7 @@ test reprinted {
   "2017-01-01 00:00:17.000 GPS"           => "2017-01-01T00:00:17 GPS"
   "2017-01-01T00:00:00Z smeared:noon"     => "2017-01-01T00:00:00 smeared:noon"
   "2030-01-01T00:00:00Z"                  => "2030-01-01T00:00:00 UTC (provisional)"
+  "2030-01-01T00:00:00 smeared:noon"      => "2030-01-01T00:00:00 smeared:noon (provisional)"
   "2030-01-01T00:00:37 TAI"               => "2030-01-01T00:00:37 TAI"
   "2030-01-01T00:00:37 TAI (provisional)" => "2030-01-01T00:00:37 TAI (provisional)"
 }
