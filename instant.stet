@@ -51,8 +51,9 @@ Instant is Shown {
 pub fn LeapTable.parse(self, text: Str) -> Instant fails Refusal {
   (label, scale) = parse_tagged(text.trim_suffix(provisional_mark))
     else fail Refusal { reason: :malformed }
-  var instant = @instant(label, scale)
-  if text.ends_with(provisional_mark) { instant.is_provisional = true }
+  is_marked = text.ends_with(provisional_mark)
+  var instant = @instant(label, scale) catch e { fail e.marked_if(is_marked) }
+  if is_marked { instant.is_provisional = true }
   instant
 }
 

@@ -83,6 +83,7 @@ test "refusing a provisional instant is provisional too" {
   newer = real_table()
   firm = newer.parse("2020-01-01T00:00:00Z")
   expect newer.convert(guess, :tai) fails Refusal { is_provisional: true, .. }
+  expect newer.parse("{guess}") fails Refusal { reason: :no_such_label, is_provisional: true }
   expect newer.elapsed(guess, firm) fails Refusal { is_provisional: true, .. }
   expect newer.elapsed(firm, guess) fails Refusal { is_provisional: true, .. }
 }
