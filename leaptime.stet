@@ -121,8 +121,12 @@ fn LeapTable.position(self, label: Label, scale: Scale) -> Count fails Refusal {
     :smeared(name) => {
       clock = @clock(name)
       if label.is_leap_second() { fail Refusal { reason: :no_such_label } }
-      if label.count() < clock.first_reading { fail Refusal { reason: :before_table } }
-      clock.ramps.position(label.count())
+      reading = label.count()
+      if reading < clock.first_reading {
+        fail Refusal { reason: :before_table, is_provisional: reading >= clock.first_possible }
+      }
+
+      clock.ramps.position(reading)
     }
   }
 }
@@ -151,7 +155,8 @@ fn LeapTable.label_at(self, position: Count, scale: Scale) -> Label fails Refusa
       clock = @clock(name)
       reading = clock.ramps.reading(position)
       if reading < clock.first_reading {
-        fail Refusal { reason: :before_table, is_provisional: reading >= clock.first_provisional }
+        is_provisional = reading >= min(clock.first_possible, clock.first_provisional)
+        fail Refusal { reason: :before_table, is_provisional }
       }
 
       Label.from_count(reading) else fail after_last_year

@@ -53,9 +53,24 @@ fn Smear.reach(self) -> Window {
   reach
 }
 
-// The table says nothing of readings before `first_reading`, and can't be sure of those from
-// `first_provisional` on.
-pub data Clock { ramps: Ramps, first_reading: Count, first_provisional: Count }
+// Returns how far its windows reach past midnight, leaving out those for guessed leap seconds.
+fn Smear.firm_seconds_after(self, expires: Date) -> u32 {
+  var seconds = @window.seconds_after
+  for date, window in @exceptions {
+    if date.day_number() < expires.day_number() { seconds = max(seconds, window.seconds_after) }
+  }
+
+  seconds
+}
+
+// The table says nothing of readings before `first_reading`, though if its guesses are wrong, a
+// newer one may begin at `first_possible`. It can't be sure of those from `first_provisional` on.
+pub data Clock {
+  ramps: Ramps,
+  first_possible: Count,
+  first_reading: Count,
+  first_provisional: Count,
+}
 
 pub fn Clock.new(smear: Smear, calendar: Calendar, expires: Date) -> Clock fails SmearError {
   claim if succeeds { follows(result.ramps, smear, calendar) }
@@ -70,12 +85,13 @@ pub fn Clock.new(smear: Smear, calendar: Calendar, expires: Date) -> Clock fails
   // The clock may still be smearing a leap second from just before the start. And it may already
   // be smearing one that's yet to be announced, which can come as soon as the expiry date ends.
   reach = smear.reach()
-  first_second = calendar.first_day() * seconds_per_day + reach.seconds_after
+  start = calendar.first_day() * seconds_per_day
   warning = max(Int(reach.seconds_before) - seconds_per_day, 0)
   first_provisional_second = expires.day_number() * seconds_per_day - warning
   Clock {
     ramps: lay_ramps(smear, calendar),
-    first_reading: i128(first_second) * nanos_per_second,
+    first_possible: i128(start + smear.firm_seconds_after(expires)) * nanos_per_second,
+    first_reading: i128(start + reach.seconds_after) * nanos_per_second,
     first_provisional: i128(first_provisional_second) * nanos_per_second,
   }
 }
