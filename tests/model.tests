@@ -1,13 +1,12 @@
 // Compares the package with a slow model, on made-up tables that start on 1970-01-01.
 
-import leaptime { Label, Leap, LeapTable, Scale, Smear, Window }
+import leaptime { Instant, Label, Leap, LeapTable, Scale, Smear, Window }
 import time { Date }
 
 const second = 1_000_000_000
 const day = 86_400 * second
 
 type Step = Int where -1 <= it <= 1
-type Steps = List<Step> where it.size <= 6
 type DayIndex = Int where 0 <= it <= 7
 
 table Shape    | before: u32 | after: u32 {
@@ -19,28 +18,51 @@ table Shape    | before: u32 | after: u32 {
   days_long    | 200_000     | 5
 }
 
-// `steps` has the leap second, if any, at the end of each day.
-data World { offset: i8, steps: Steps, shape: Shape, expires: DayIndex }
+fn Shape.window(self) -> Window { Window { seconds_before: @before, seconds_after: @after } }
 
-const scales: List<Scale> = [:tai, :gps, :tt, :utc, :smeared("s")]
+// The leap second, if any, at the end of a day, and the window that the smear "s" used for it if
+// that wasn't its usual one.
+data DayEnd { step: Step = 0, exception: Shape? = none }
+type DayEnds = List<DayEnd> where it.size <= 6
+
+// The smear "s" has the usual window `shape`. The smear "other" is always early.
+data World { offset: i8, ends: DayEnds, shape: Shape, expires: DayIndex }
+
+const scales: List<Scale> = [:tai, :gps, :tt, :utc, :smeared("s"), :smeared("other")]
 
 fn date(index: Int) -> Date { Date.from_day_number(index) }
 
+fn World.leap_days(self) -> List<Int> {
+  List.filled_by(@ends.size, i => i).filter(i => @ends[i].step != 0)
+}
+
+// Returns the window that a smear has, or would have, for a leap second at the end of a day.
+fn World.shape_on(self, name: Str, index: Int) -> Shape {
+  if name == "other" { return :early }
+  if @ends.get(index) is some(end) and end.step != 0 { end.exception else @shape } else { @shape }
+}
+
+// Returns all of a smear's windows, including its usual one.
+fn World.shapes(self, name: Str) -> List<Shape> {
+  List.filled_by(@ends.size + 1, i => @shape_on(name, i))
+}
+
 // Returns none if two windows would overlap, and checks that the package thinks so too.
 fn World.build(self) -> LeapTable? {
-  days = @steps.size
-  leaps = List
-    .filled_by(days, i => days - 1 - i)
-    .filter(i => @steps[i] != 0)
-    .map(i => Leap { date: date(i), adjustment: if @steps[i] > 0 { :inserted } else { :removed } })
+  days = @leap_days().reversed()
+  leaps = days.map(i => {
+    Leap { date: date(i), adjustment: if @ends[i].step > 0 { :inserted } else { :removed } }
+  })
 
-  window = Window { seconds_before: @shape.before, seconds_after: @shape.after }
-  has_overlap = leaps.any(a => leaps.any(b => {
-    0 < (a.date.day_number() - b.date.day_number()) * 86_400 < @shape.before + @shape.after
+  exceptions =
+    Map.of_pairs(days.filter_map(i => some((date(i), (try @ends[i].exception).window()))))
+  has_overlap = days.any(a => days.any(b => {
+    0 < (b - a) * 86_400 < @shape_on("s", a).after + @shape_on("s", b).before
   }))
 
   built = LeapTable.new(date(0), @offset, leaps, date(@expires), [
-    Smear { name: "s", window },
+    Smear { name: "s", window: @shape.window(), exceptions },
+    Smear { name: "other", window: Shape.early.window() },
   ]) catch _ {
     expect has_overlap
     return none
@@ -51,7 +73,12 @@ fn World.build(self) -> LeapTable? {
 }
 
 fn World.day_length(self, index: Int) -> Int {
-  day + if index < @steps.size { @steps[index] * second } else { 0 }
+  day + if index < @ends.size { @ends[index].step * second } else { 0 }
+}
+
+// Returns when a smeared clock has surely finished any leap second from before the table.
+fn World.first_shown(self, name: Str) -> Int {
+  (@shapes(name).map(shape => Int(shape.after)).max() else panic("no usual window")) * second
 }
 
 // Returns the label's TAI nanoseconds, or none if the table shouldn't accept it.
@@ -68,43 +95,60 @@ fn World.tai(self, label: Label, scale: Scale) -> Int? {
   match scale {
     :gps => shown + 19 * second
     :tt => shown - 32_184_000_000
-    :smeared(_) => if shown < Int(@shape.after) * second { none } else { @unsmeared(shown) }
+    :smeared(name) => if shown < @first_shown(name) { none } else { @unsmeared(name, shown) }
     else => shown
   }
 }
 
 // Adds as much of each leap second as the clock has taken up.
-fn World.unsmeared(self, shown: Int) -> Int {
-  length = Int(@shape.before + @shape.after)
+fn World.unsmeared(self, name: Str, shown: Int) -> Int {
   var total = shown + Int(@offset) * second
-  for index, step in @steps {
-    start = (index + 1) * day - Int(@shape.before) * second
-    total += (step * (shown - start).clamp(0, length * second)).ceil_div(length)
+  for index, end in @ends {
+    shape = @shape_on(name, index)
+    length = Int(shape.before + shape.after)
+    start = (index + 1) * day - Int(shape.before) * second
+    total += (end.step * (shown - start).clamp(0, length * second)).ceil_div(length)
   }
 
   total
 }
 
+// Says whether an instant is past the expiry, or could be smearing a second that ends that date.
+fn World.is_unsure_of(self, instant: Instant) -> Bool {
+  is_expired = instant.label.day >= @expires
+  left = (@expires + 1 - instant.label.day) * day - instant.label.nanos
+  match instant.scale {
+    :tai | :gps | :tt => false
+    :utc => is_expired
+    :smeared(name) => is_expired or @shapes(name).any(shape => left <= Int(shape.before) * second)
+  }
+}
+
 type Anchor = midnight | window_start | window_end | anywhere(u16)
 type Nudge = Int where -2 <= it <= 2
 
-// A label that's likely to be within a few seconds, and a few nanoseconds, of an edge.
-data Probe { day: DayIndex, anchor: Anchor, seconds: Nudge, nanos: Nudge, fraction: u16? }
+// A time of day that's likely to be within a few seconds, and a few nanoseconds, of an edge.
+data Probe { anchor: Anchor, seconds: Nudge, nanos: Nudge, fraction: u16? }
 
-// Returns the label, and the same fraction of second 60 on the day before it.
-fn Probe.labels(self, shape: Shape) -> List<Label> {
-  seconds = @seconds + match @anchor {
-    :midnight => 0
-    :window_start => -Int(shape.before)
-    :window_end => Int(shape.after)
-    :anywhere(n) => Int(n)
+// Returns that time for each of a world's windows and days, and the same fraction of second 60.
+fn Probe.labels(self, world: World) -> List<Label> {
+  var labels = List<Label>()
+  for shape in world.shapes("s") {
+    seconds = @seconds + match @anchor {
+      :midnight => 0
+      :window_start => -Int(shape.before)
+      :window_end => Int(shape.after)
+      :anywhere(n) => Int(n)
+    }
+
+    for index in 0..=7 {
+      count = index * day + seconds * second + Int(@fraction else 0) * 15_259 + @nanos
+      labels.push_unique(Label { day: count.floor_div(day), nanos: count.floor_mod(day) })
+      labels.push_unique(Label { day: index - 1, nanos: day + count.floor_mod(second) })
+    }
   }
 
-  count = @day * day + seconds * second + Int(@fraction else 0) * 15_259 + @nanos
-  [
-    Label { day: count.floor_div(day), nanos: count.floor_mod(day) },
-    Label { day: @day - 1, nanos: day + count.floor_mod(second) },
-  ]
+  labels
 }
 
 // Returns the label one nanosecond later on a smeared clock.
@@ -118,13 +162,13 @@ fn check_conversion(world: World, leaps: LeapTable, label: Label, from: Scale, t
     return
   }
 
+  expect start.is_provisional == world.is_unsure_of(start)
   tai = world.tai(label, from) else panic("{start} never existed")
   found = leaps.convert(start, to) catch e {
-    first = Label { day: 0, nanos: 0 }
-    first_tai = if to == :utc {
-      world.tai(first, :utc)
+    first_tai = if to is :smeared(name) {
+      some(world.unsmeared(name, world.first_shown(name)))
     } else {
-      world.unsmeared(Int(world.shape.after) * second)
+      world.tai(Label { day: 0, nanos: 0 }, :utc)
     }
 
     expect e.reason == :before_table and to is :utc | :smeared(_)
@@ -132,6 +176,7 @@ fn check_conversion(world: World, leaps: LeapTable, label: Label, from: Scale, t
     return
   }
 
+  expect found.is_provisional == (start.is_provisional or world.is_unsure_of(found))
   found_tai = world.tai(found.label, to) else panic("{found} never existed")
   expect leaps.elapsed(found, start).nanos == tai - found_tai
   if to is :smeared(_) and from != to {
@@ -144,11 +189,27 @@ fn check_conversion(world: World, leaps: LeapTable, label: Label, from: Scale, t
 
 test "conversions agree with the model" (world: World, probe: Probe) {
   leaps = world.build() else return
-  for label in probe.labels(world.shape) {
+  for label in probe.labels(world) {
     for from in scales {
       for to in scales { check_conversion(world, leaps, label, from, to) }
     }
   }
+}
+
+// Returns a world that's the same up to this one's expiry, and has `news` from there on. A new
+// exception is kept only if it reaches no further than the old windows, as NOTES.md explains.
+fn World.renewed(self, news: DayEnds) -> World {
+  known = @shapes("s")
+  ends = List.filled_by(6, i => {
+    if i < @expires { return @ends.get(i) else DayEnd {} }
+    end = news.get(i) else DayEnd {}
+    is_foreseen = end.exception is some(new)
+      and known.any(shape => shape.before >= new.before)
+      and known.any(shape => shape.after >= new.after)
+    if is_foreseen { end } else { DayEnd { step: end.step } }
+  })
+
+  World { ..self, ends, expires: 7 }
 }
 
 fn outcome(leaps: LeapTable, label: Label, from: Scale, to: Scale) -> Text {
@@ -158,15 +219,11 @@ fn outcome(leaps: LeapTable, label: Label, from: Scale, to: Scale) -> Text {
 test "later leap seconds change no unmarked answer or refusal" (
   world: World,
   probe: Probe,
-  news: Steps,
+  news: DayEnds,
 ) {
   older = world.build() else return
-  steps = List.filled_by(
-    6,
-    i => Step((if i < world.expires { world.steps.get(i) } else { news.get(i) }) else 0),
-  )
-  newer = World { ..world, steps, expires: 7 }.build() else return
-  for label in probe.labels(world.shape) {
+  newer = world.renewed(news).build() else return
+  for label in probe.labels(world) {
     for from in scales {
       for to in scales {
         answer = outcome(older, label, from, to)
@@ -174,6 +231,26 @@ test "later leap seconds change no unmarked answer or refusal" (
           expect outcome(newer, label, from, to) == answer
         }
       }
+    }
+  }
+}
+
+test "a table marks a newer one's instants by its own expiry" (
+  world: World,
+  probe: Probe,
+  news: DayEnds,
+) {
+  older = world.build() else return
+  newer = world.renewed(news).build() else return
+  firm = older.instant(Label { day: 0, nanos: 0 }, :tai)
+  for label in probe.labels(world) {
+    for scale in scales {
+      instant = newer.instant(label, scale) catch _ { continue }
+      if world.tai(label, scale) is none { continue }
+      is_unsure = instant.is_provisional or world.is_unsure_of(instant)
+      expect older.convert(instant, :tai).is_provisional == is_unsure
+      expect older.elapsed(instant, firm).is_provisional == is_unsure
+      expect older.elapsed(firm, instant).is_provisional == is_unsure
     }
   }
 }
