@@ -49,9 +49,15 @@ pub fn LeapTable.new(
     result.is_made_from(start, tai_minus_utc, leaps) and result.expires == expires
   }
 
+  claim if succeeds { result.has_smears(smears) }
+
   calendar = Calendar.new(start, tai_minus_utc, leaps)
   var clocks = Map<Text, Clock>()
-  for smear in smears {
+  for at, smear in smears {
+    invariant every done in smears[..at] {
+      clocks.get(done.name) is some(clock) and clock.is_made_from(done, calendar, expires)
+    }
+
     if clocks.has(smear.name) { fail smear.error(:name_taken) }
     clocks[smear.name] = Clock.new(smear, calendar, expires)
   }

@@ -172,3 +172,30 @@ pub proof fn firm_elapsed_time_stands(older: LeapTable, newer: LeapTable, a: Ins
     newer.elapsed(a, b).nanos == span.nanos
   }
 }
+
+// The table was given this smear.
+pub spec fn LeapTable.has_smear(self, smear: Smear) -> Bool {
+  @clocks.get(smear.name) is some(clock) and clock.is_made_from(smear, @calendar, @expires)
+}
+
+// Each smear's name leads to a clock with that smear's windows, and no other name is known.
+pub spec fn LeapTable.has_smears(self, smears: [Smear]) -> Bool {
+  (every smear in smears { @has_smear(smear) }) and every name, _ in @clocks {
+    any smear in smears { smear.name == name }
+  }
+}
+
+// A smeared label is accepted exactly if it isn't a second 60, and the clock has surely finished
+// any leap second from before the table's start.
+pub proof fn only_real_smeared_labels_are_accepted(
+  leaps: LeapTable,
+  smear: Smear,
+  scale: Scale,
+  label: Label,
+) {
+  require leaps.has_smear(smear), scale is :smeared(name) and name == smear.name
+
+  claim (leaps.instant(label, scale) returns _)
+    == (label.nanos < 86_400 * 1_000_000_000
+      and smear.has_settled(label.count(), leaps.calendar.first_day() - 1))
+}

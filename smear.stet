@@ -1,6 +1,6 @@
 // Smeared clocks, as a caller describes them and as they're laid over a calendar's leap seconds.
 
-import time { Date }
+import time { Date, DayNumber }
 import ./civil { Calendar, Era }
 import ./label { Count, Label, nanos_per_second, seconds_per_day }
 import ./ramp { Ramp, Ramps, are_in_order, are_joined }
@@ -44,6 +44,17 @@ fn Smear.window_on(self, date: Date) -> Window { @exceptions.get(date) else @win
 
 // Returns how far this clock's windows ever reach to each side of midnight.
 fn Smear.reach(self) -> Window {
+  claim result.seconds_before >= @window.seconds_before
+    and result.seconds_after >= @window.seconds_after
+  claim every _, window in @exceptions {
+    result.seconds_before >= window.seconds_before and result.seconds_after >= window.seconds_after
+  }
+
+  claim result.seconds_before == @window.seconds_before
+    or any _, window in @exceptions { result.seconds_before == window.seconds_before }
+  claim result.seconds_after == @window.seconds_after
+    or any _, window in @exceptions { result.seconds_after == window.seconds_after }
+
   var reach = @window
   for _, window in @exceptions {
     reach.seconds_before = max(reach.seconds_before, window.seconds_before)
@@ -55,6 +66,14 @@ fn Smear.reach(self) -> Window {
 
 // Returns how far its windows reach past midnight, leaving out those for guessed leap seconds.
 fn Smear.firm_seconds_after(self, expires: Date) -> u32 {
+  claim result >= @window.seconds_after and every date, window in @exceptions {
+    if date.day_number() < expires.day_number() { result >= window.seconds_after }
+  }
+
+  claim result == @window.seconds_after or any date, window in @exceptions {
+    date.day_number() < expires.day_number() and result == window.seconds_after
+  }
+
   var seconds = @window.seconds_after
   for date, window in @exceptions {
     if date.day_number() < expires.day_number() { seconds = max(seconds, window.seconds_after) }
@@ -73,7 +92,7 @@ pub data Clock {
 }
 
 pub fn Clock.new(smear: Smear, calendar: Calendar, expires: Date) -> Clock fails SmearError {
-  claim if succeeds { follows(result.ramps, smear, calendar) }
+  claim if succeeds { result.is_made_from(smear, calendar, expires) }
 
   if not is_name(smear.name) { fail smear.error(:bad_name) }
 
@@ -116,6 +135,48 @@ fn lay_ramps(smear: Smear, calendar: Calendar) -> Ramps fails SmearError {
   }
 
   Ramps.new(eras[0].offset, list)
+}
+
+// What the clock shows as this window opens and closes, for a leap second at the end of a day.
+pub spec fn Window.opens(self, day: Int) -> Int {
+  ((day + 1) * 86_400 - @seconds_before) * 1_000_000_000
+}
+
+pub spec fn Window.closes(self, day: Int) -> Int {
+  ((day + 1) * 86_400 + @seconds_after) * 1_000_000_000
+}
+
+// The reading is past the expiry, or one of the smear's windows would have opened by then for a
+// leap second at the end of that date.
+pub spec fn Smear.is_unsure_of(self, reading: Int, expires: Date) -> Bool {
+  day = expires.day_number()
+  reading >= day * 86_400 * 1_000_000_000
+    or reading >= @window.opens(day)
+    or any _, window in @exceptions { reading >= window.opens(day) }
+}
+
+// By this reading, each of the smear's windows would have closed for a leap second that ended a
+// day.
+pub spec fn Smear.has_settled(self, reading: Int, day: Int) -> Bool {
+  reading >= @window.closes(day)
+    and every _, window in @exceptions { reading >= window.closes(day) }
+}
+
+// The same, leaving out the windows for guessed leap seconds.
+pub spec fn Smear.may_have_settled(self, reading: Int, day: Int, expires: Date) -> Bool {
+  reading >= @window.closes(day) and every date, window in @exceptions {
+    if date.day_number() < expires.day_number() { reading >= window.closes(day) }
+  }
+}
+
+// The clock has this smear's windows, and they alone say where it begins and turns provisional.
+pub spec fn Clock.is_made_from(self, smear: Smear, calendar: Calendar, expires: Date) -> Bool {
+  eve = calendar.first_day() - 1
+  follows(@ramps, smear, calendar) and every reading: Count {
+    (reading >= @first_possible) == smear.may_have_settled(reading, eve, expires)
+      and (reading >= @first_reading) == smear.has_settled(reading, eve)
+      and (reading >= @first_provisional) == smear.is_unsure_of(reading, expires)
+  }
 }
 
 // There's one ramp for each leap second.
