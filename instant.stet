@@ -49,6 +49,14 @@ Instant is Shown {
 // Reads an instant as it's printed, or an RFC 3339 time such as 2016-12-31T23:59:60Z, which is in
 // UTC unless a scale follows it. Fails if its scale never showed that label.
 pub fn LeapTable.parse(self, text: Str) -> Instant fails Refusal {
+  // Whatever label and scale are read, they're checked and marked as `instant` would.
+  spec has_mark = text.ends_with(" (provisional)")
+  claim if succeeds {
+    result.is_provisional == (has_mark or @instant(result.label, result.scale).is_provisional)
+  }
+
+  claim if fails refusal and has_mark { refusal.is_provisional or refusal.reason == :malformed }
+
   (label, scale) = parse_tagged(text.trim_suffix(provisional_mark))
     else fail Refusal { reason: :malformed }
   is_marked = text.ends_with(provisional_mark)

@@ -68,6 +68,9 @@ pub fn LeapTable.new(
 // Tags a label with its scale, or fails if that scale never showed it.
 pub fn LeapTable.instant(self, label: Label, take scale: Scale) -> Instant fails Refusal {
   claim if succeeds { result.label == label and result.scale == old scale }
+  claim if succeeds {
+    result.is_provisional == @is_past_expiry(label, result.scale)
+  }
 
   _ = @position(label, scale)
   Instant { label, is_provisional: @is_past_expiry(label, scale), scale }
@@ -76,7 +79,12 @@ pub fn LeapTable.instant(self, label: Label, take scale: Scale) -> Instant fails
 // Returns the same instant on another scale. Inside a smearing window, that's rounded to the
 // nanosecond.
 pub fn LeapTable.convert(self, instant: Instant, take to: Scale) -> Instant fails Refusal {
-  claim if succeeds and instant.is_provisional { result.is_provisional }
+  spec is_unsure = instant.is_provisional or @is_past_expiry(instant.label, instant.scale)
+  claim if succeeds {
+    result.is_provisional == (is_unsure or @is_past_expiry(result.label, result.scale))
+  }
+
+  claim if fails refusal and is_unsure { refusal.is_provisional }
 
   is_in_doubt = @doubts(instant)
   label = @relabel(instant.label, instant.scale, to) catch e { fail e.marked_if(is_in_doubt) }
@@ -86,7 +94,19 @@ pub fn LeapTable.convert(self, instant: Instant, take to: Scale) -> Instant fail
 // Returns the time that passed between two instants, on any scales. It's negative if `to` is
 // earlier.
 pub fn LeapTable.elapsed(self, from: Instant, to: Instant) -> Elapsed fails Refusal {
-  claim if succeeds and (from.is_provisional or to.is_provisional) { result.is_provisional }
+  claim if succeeds {
+    result.is_provisional
+      == (from.is_provisional
+        or to.is_provisional
+        or @is_past_expiry(from.label, from.scale)
+        or @is_past_expiry(to.label, to.scale))
+  }
+
+  // A refusal has the mark of the instant that was refused.
+  spec is_from_valid = @instant(from.label, from.scale) succeeds
+  claim if fails refusal and (if is_from_valid { to.is_provisional } else { from.is_provisional }) {
+    refusal.is_provisional
+  }
 
   start = @position(from.label, from.scale) catch e { fail e.marked_if(from.is_provisional) }
   end = @position(to.label, to.scale) catch e { fail e.marked_if(to.is_provisional) }

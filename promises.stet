@@ -199,3 +199,22 @@ pub proof fn only_real_smeared_labels_are_accepted(
     == (label.nanos < 86_400 * 1_000_000_000
       and smear.has_settled(label.count(), leaps.calendar.first_day() - 1))
 }
+
+// The claims on `instant`, `convert` and `elapsed` say that an answer is marked exactly if one of
+// its instants was marked already or is past the expiry. This says what's past the expiry.
+pub proof fn marks_follow_the_expiry(
+  leaps: LeapTable,
+  smears: [Smear],
+  label: Label,
+  scale: Scale,
+) {
+  require leaps.has_smears(smears)
+
+  claim leaps.is_past_expiry(label, scale) == match scale {
+    :tai | :gps | :tt => false
+    :utc => label.day >= leaps.expires.day_number()
+    :smeared(name) => any smear in smears {
+      smear.name == name and smear.is_unsure_of(label.count(), leaps.expires)
+    }
+  }
+}
