@@ -37,6 +37,7 @@ fn Era.first_second(self) -> Int { @first_day * seconds_per_day + @offset }
 
 pub type Calendar { pub readonly eras: List<Era> } where eras.size > 0
   claim are_in_order(@eras)
+  claim every i in 1..@eras.size { @eras[i].offset != @eras[i - 1].offset }
 
 // Each era begins at least a day after the one before, and changes the offset by at most a second.
 spec fn are_in_order(eras: [Era]) -> Bool {
@@ -58,8 +59,17 @@ pub spec fn net_before(leaps: [Leap], day: Int) -> Int {
   leaps.sum(leap => if leap.date.day_number() < day { leap.adjustment.seconds } else { 0 })
 }
 
+// No leap second is before the start, and no two end the same day.
+pub spec fn are_valid(leaps: [Leap], start: Date) -> Bool {
+  (every leap in leaps { leap.date.day_number() >= start.day_number() })
+    and every j in 0..leaps.size {
+      every i in 0..j { leaps[i].date.day_number() != leaps[j].date.day_number() }
+    }
+}
+
 // `offset` is TAI minus UTC on the date `start`. The leaps may be in any order.
 pub fn Calendar.new(start: Date, offset: i32, leaps: [Leap]) -> Calendar fails LeapError {
+  claim succeeds == are_valid(leaps, start)
   claim if succeeds { result.first_day() == start.day_number() }
 
   // Each leap second counts once, from the day after it.
@@ -69,11 +79,19 @@ pub fn Calendar.new(start: Date, offset: i32, leaps: [Leap]) -> Calendar fails L
     }
   }
 
+  claim if succeeds { result.has_just(leaps) }
+
   first_day = start.day_number()
   in_order = leaps.sorted_by(leap => leap.date.day_number())
   var eras: List<Era> = [Era { first_day, offset }]
   for at, leap in in_order {
     invariant eras.size > 0 and are_in_order(eras)
+    invariant eras.size == at + 1 and eras[0].first_day == first_day
+    invariant every i in 0..at {
+      eras[i + 1].first_day == in_order[i].date.day_number() + 1
+        and eras[i + 1].offset == eras[i].offset + in_order[i].adjustment.seconds
+    }
+
     invariant eras[eras.size - 1].offset == offset + in_order[..at].sum(l => l.adjustment.seconds)
     invariant every day: Day {
       every i in 0..eras.size {
@@ -88,7 +106,19 @@ pub fn Calendar.new(start: Date, offset: i32, leaps: [Leap]) -> Calendar fails L
     eras.push(Era { first_day: day + 1, offset: previous.offset + leap.adjustment.seconds })
   }
 
-  Calendar { eras }
+  calendar = Calendar { eras }
+  proof steps_begin_eras(calendar)
+  prove every leap in in_order {
+    calendar.step_on(leap.date.day_number()) == leap.adjustment.seconds
+  }
+
+  prove every day: DayNumber {
+    if calendar.step_on(day) != 0 {
+      any leap in in_order { leap.date.day_number() == day }
+    }
+  }
+
+  calendar
 }
 
 // Returns the date whose leap second began this era, which can't be a calendar's first.
@@ -100,7 +130,24 @@ pub fn Era.leap_date(self) -> Date {
 
 pub fn Calendar.first_day(self) -> Day { @eras[0].first_day }
 
+// The seconds that are added at the end of a day, which is -1, 0 or 1.
+pub spec fn Calendar.step_on(self, day: DayNumber) -> Int {
+  if day < @first_day() { 0 } else { @offset_on(day + 1) - @offset_on(day) }
+}
+
+// The days that are longer or shorter than usual are just those that have these leap seconds.
+pub spec fn Calendar.has_just(self, leaps: [Leap]) -> Bool {
+  (every leap in leaps { @step_on(leap.date.day_number()) == leap.adjustment.seconds })
+    and every day: DayNumber {
+      if @step_on(day) != 0 {
+        any leap in leaps { leap.date.day_number() == day }
+      }
+    }
+}
+
 pub fn Calendar.has_leap_on(self, date: Date) -> Bool {
+  claim result == (@step_on(date.day_number()) != 0)
+
   day = date.day_number()
   day >= @first_day() and @offset_on(day + 1) != @offset_on(day)
 }
@@ -117,6 +164,21 @@ pub fn Calendar.midnight(self, day: Day) -> Int {
   require day >= @first_day()
 
   day * seconds_per_day + @offset_on(day)
+}
+
+// Each era but the first follows a leap second, and each leap second is followed by an era.
+pub proof fn steps_begin_eras(calendar: Calendar) {
+  spec eras = calendar.eras
+  claim every i in 1..eras.size {
+    calendar.offset_on(eras[i].first_day) == eras[i].offset
+      and calendar.offset_on(eras[i].first_day - 1) == eras[i - 1].offset
+  }
+
+  claim every day: DayNumber {
+    if calendar.step_on(day) != 0 {
+      any i in 1..eras.size { eras[i].first_day == day + 1 }
+    }
+  }
 }
 
 // No day is more than a second longer or shorter than usual.

@@ -81,11 +81,13 @@ pub proof fn time_order_is_kept(
 
 // The table was made from this start, this offset and these leap seconds.
 pub spec fn LeapTable.is_made_from(self, start: Date, tai_minus_utc: Int, leaps: [Leap]) -> Bool {
-  @calendar.first_day() == start.day_number() and every day: civil.Day {
-    if day >= @calendar.first_day() {
-      @calendar.offset_on(day) == tai_minus_utc + civil.net_before(leaps, day)
+  @calendar.first_day() == start.day_number()
+    and @calendar.has_just(leaps)
+    and every day: civil.Day {
+      if day >= @calendar.first_day() {
+        @calendar.offset_on(day) == tai_minus_utc + civil.net_before(leaps, day)
+      }
     }
-  }
 }
 
 // A UTC label is accepted exactly if it's from the table's start on, and falls within its day,
