@@ -50,6 +50,8 @@ pub fn LeapTable.new(
   }
 
   claim if succeeds { result.has_smears(smears) }
+  claim succeeds
+    == (Calendar.new(start, tai_minus_utc, leaps) returns made and smearing.are_valid(smears, made))
 
   calendar = Calendar.new(start, tai_minus_utc, leaps)
   var clocks = Map<Text, Clock>()

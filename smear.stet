@@ -1,5 +1,7 @@
 // Smeared clocks, as a caller describes them and as they're laid over a calendar's leap seconds.
 
+part smear_rules
+
 import time { Date, DayNumber }
 import ./civil { Calendar, Era }
 import ./label { Count, Label, nanos_per_second, seconds_per_day }
@@ -92,6 +94,7 @@ pub data Clock {
 }
 
 pub fn Clock.new(smear: Smear, calendar: Calendar, expires: Date) -> Clock fails SmearError {
+  claim succeeds == smear.suits(calendar)
   claim if succeeds { result.is_made_from(smear, calendar, expires) }
 
   if not is_name(smear.name) { fail smear.error(:bad_name) }
@@ -116,9 +119,11 @@ pub fn Clock.new(smear: Smear, calendar: Calendar, expires: Date) -> Clock fails
 }
 
 fn lay_ramps(smear: Smear, calendar: Calendar) -> Ramps fails SmearError {
+  claim succeeds == smear.fits_between_leaps(calendar)
   claim if succeeds { follows(result, smear, calendar) }
 
   eras = calendar.eras
+  proof civil.steps_begin_eras(calendar)
   var list = List<Ramp>()
   for at in 1..eras.size {
     invariant list.size == at - 1 and are_in_order(list) and are_joined(eras[0].offset, list)
@@ -126,6 +131,9 @@ fn lay_ramps(smear: Smear, calendar: Calendar) -> Ramps fails SmearError {
 
     date = eras[at].leap_date()
     window = smear.window_on(date)
+    prove window == smear.window_for(eras[at].first_day - 1)
+    prove calendar.step_on(eras[at].first_day - 1) == eras[at].offset - eras[at - 1].offset
+    prove if at > 1 { calendar.step_on(eras[at - 1].first_day - 1) != 0 }
     start = eras[at].first_day * seconds_per_day - window.seconds_before
     length = Int(window.seconds_before) + window.seconds_after
     step = eras[at].offset - eras[at - 1].offset
@@ -135,78 +143,4 @@ fn lay_ramps(smear: Smear, calendar: Calendar) -> Ramps fails SmearError {
   }
 
   Ramps.new(eras[0].offset, list)
-}
-
-// What the clock shows as this window opens and closes, for a leap second at the end of a day.
-pub spec fn Window.opens(self, day: Int) -> Int {
-  ((day + 1) * 86_400 - @seconds_before) * 1_000_000_000
-}
-
-pub spec fn Window.closes(self, day: Int) -> Int {
-  ((day + 1) * 86_400 + @seconds_after) * 1_000_000_000
-}
-
-// The reading is past the expiry, or one of the smear's windows would have opened by then for a
-// leap second at the end of that date.
-pub spec fn Smear.is_unsure_of(self, reading: Int, expires: Date) -> Bool {
-  day = expires.day_number()
-  reading >= day * 86_400 * 1_000_000_000
-    or reading >= @window.opens(day)
-    or any _, window in @exceptions { reading >= window.opens(day) }
-}
-
-// By this reading, each of the smear's windows would have closed for a leap second that ended a
-// day.
-pub spec fn Smear.has_settled(self, reading: Int, day: Int) -> Bool {
-  reading >= @window.closes(day)
-    and every _, window in @exceptions { reading >= window.closes(day) }
-}
-
-// The same, leaving out the windows for guessed leap seconds.
-pub spec fn Smear.may_have_settled(self, reading: Int, day: Int, expires: Date) -> Bool {
-  reading >= @window.closes(day) and every date, window in @exceptions {
-    if date.day_number() < expires.day_number() { reading >= window.closes(day) }
-  }
-}
-
-// The clock has this smear's windows, and they alone say where it begins and turns provisional.
-pub spec fn Clock.is_made_from(self, smear: Smear, calendar: Calendar, expires: Date) -> Bool {
-  eve = calendar.first_day() - 1
-  follows(@ramps, smear, calendar) and every reading: Count {
-    (reading >= @first_possible) == smear.may_have_settled(reading, eve, expires)
-      and (reading >= @first_reading) == smear.has_settled(reading, eve)
-      and (reading >= @first_provisional) == smear.is_unsure_of(reading, expires)
-  }
-}
-
-// There's one ramp for each leap second.
-pub spec fn follows(ramps: Ramps, smear: Smear, calendar: Calendar) -> Bool {
-  eras = calendar.eras
-  ramps.first_offset == eras[0].offset
-    and ramps.list.size == eras.size - 1
-    and every i in 0..ramps.list.size { bridges(ramps.list[i], smear, eras[i], eras[i + 1]) }
-}
-
-// The ramp fills the caller's window, and goes from one era's offset to the next one's.
-spec fn bridges(ramp: Ramp, smear: Smear, before: Era, after: Era) -> Bool {
-  if after.first_day <= -719_528 { return false }
-  window = smear.window_on(after.leap_date())
-  midnight = after.first_day * 86_400
-  ramp.start == midnight - window.seconds_before
-    and ramp.end() == midnight + window.seconds_after
-    and ramp.offset == before.offset
-    and ramp.offset + ramp.step == after.offset
-}
-
-// Compares the clock with UTC when both show one label. They're never more than a second apart, and
-// outside the windows they agree.
-pub proof fn keeps_to_civil_time(ramps: Ramps, smear: Smear, calendar: Calendar, label: Label) {
-  require follows(ramps, smear, calendar)
-  require label.day >= calendar.first_day() and not label.is_leap_second()
-
-  spec civil = label.count() + calendar.offset_on(label.day) * nanos_per_second
-  claim (ramps.position(label.count()) - civil).abs() <= nanos_per_second
-  claim (ramps.position(label.count()) == civil) or any ramp in ramps.list {
-    ramp.start * nanos_per_second <= label.count() < ramp.end() * nanos_per_second
-  }
 }
