@@ -139,3 +139,28 @@ proof fn never_stalls_in_ramp(ramp: Ramp, reading: Count, next: Count) {
 
   claim 0 <= ramp.position(next) - ramp.position(reading) <= 2
 }
+
+// Adds a share of the step that's in proportion to how far the clock has got through the ramp.
+pub spec fn Ramp.even_position(self, reading: Int) -> Int {
+  shown = reading - @start * 1_000_000_000
+  reading + @offset * 1_000_000_000 + (@step * shown).ceil_div(@length)
+}
+
+// The clock takes up each step evenly, from the start of its ramp to the end.
+pub proof fn is_even(ramps: Ramps, at: Size, reading: Count) {
+  require at < ramps.list.size
+  require ramps.list[at].start * nanos_per_second
+    <= reading
+    <= ramps.list[at].end() * nanos_per_second
+
+  spec ramp = ramps.list[at]
+  claim ramps.position(reading) == ramp.even_position(reading)
+
+  is_even_in_ramp(ramp, reading)
+}
+
+proof fn is_even_in_ramp(ramp: Ramp, reading: Count) {
+  require ramp.start * nanos_per_second <= reading <= ramp.end() * nanos_per_second
+
+  claim ramp.position(reading) == ramp.even_position(reading)
+}

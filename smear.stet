@@ -1,6 +1,6 @@
 // Smeared clocks, as a caller describes them and as they're laid over a calendar's leap seconds.
 
-part smear_rules
+part smear_rules, proofs/windows
 
 import time { Date, DayNumber }
 import ./civil { Calendar, Era }

@@ -110,3 +110,10 @@ pub proof fn keeps_to_civil_time(ramps: Ramps, smear: Smear, calendar: Calendar,
     ramp.start * nanos_per_second <= label.count() < ramp.end() * nanos_per_second
   }
 }
+
+// Returns how many nanoseconds of a leap second an even smear has taken up by a reading in its
+// window, rounded up. `step` is 1 for an inserted second, and -1 for a removed one.
+pub spec fn Window.taken_up(self, day: Int, step: Int, reading: Int) -> Int {
+  seconds = Int(@seconds_before) + @seconds_after
+  if seconds == 0 { 0 } else { (step * (reading - @opens(day))).ceil_div(seconds) }
+}
