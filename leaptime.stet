@@ -5,7 +5,7 @@
 
 pub module
 
-part instant, promises, proofs/positions
+part instant, promises, proofs/positions, proofs/renewal
 
 must not panic
 

@@ -325,3 +325,131 @@ pub proof fn smear_never_stalls(leaps: LeapTable, a: Instant, b: Instant) {
     ramp.never_stalls(clock.ramps, a.label.count(), b.label.count())
   }
 }
+
+// This table, made with `smears`, is a later edition of `older`: it begins alike, has the same leap
+// seconds before the old expiry, and has each of the old smears. It may have more.
+pub spec fn LeapTable.renews(self, smears: [Smear], older: LeapTable, old_smears: [Smear]) -> Bool {
+  @has_smears(smears)
+    and older.has_smears(old_smears)
+    and smearing.calendars_agree(older.calendar, @calendar, older.expires)
+    and every old_smear in old_smears {
+      any smear in smears { smear.renews(old_smear, older.expires) }
+    }
+}
+
+// That's what a caller gets by changing only the expiry, and the leap seconds from the old one on.
+pub proof fn later_leaps_renew_a_table(
+  older: LeapTable,
+  newer: LeapTable,
+  start: Date,
+  offset: Int,
+  old_leaps: [Leap],
+  new_leaps: [Leap],
+  smears: [Smear],
+) {
+  require older.is_made_from(start, offset, old_leaps), older.has_smears(smears)
+  require newer.is_made_from(start, offset, new_leaps), newer.has_smears(smears)
+  require every leap in old_leaps {
+    leap.date.day_number() >= older.expires.day_number() or new_leaps.has(leap)
+  }
+
+  require every leap in new_leaps {
+    leap.date.day_number() >= older.expires.day_number() or old_leaps.has(leap)
+  }
+
+  claim newer.agrees_with(older) and newer.renews(smears, older, smears)
+
+  first_day = start.day_number()
+  prove every leap in old_leaps { leap.date.day_number() >= first_day }
+  prove every leap in new_leaps { leap.date.day_number() >= first_day }
+  prove civil.net_before(old_leaps, first_day) == 0 and civil.net_before(new_leaps, first_day) == 0
+  prove every day: time.DayNumber {
+    if day < max(first_day, older.expires.day_number()) {
+      newer.calendar.step_on(day) == older.calendar.step_on(day)
+    }
+  }
+
+  prove every day: civil.Day {
+    if first_day <= day <= max(first_day, older.expires.day_number()) {
+      newer.calendar.offset_on(day) == older.calendar.offset_on(day)
+    }
+  } by {
+    same_steps_give_same_offset(older.calendar, newer.calendar, day)
+  }
+
+  prove every smear in smears { smear.renews(smear, older.expires) }
+}
+
+// The refusal isn't marked, and isn't just for want of a smear, which a newer table might add.
+pub spec fn Refusal.is_final(self) -> Bool { not @is_provisional and @reason != :unknown_smear }
+
+// On any scale, a label that's accepted unmarked stays accepted, and one that's refused stays
+// refused.
+pub proof fn unmarked_instant_stands(
+  older: LeapTable,
+  old_smears: [Smear],
+  newer: LeapTable,
+  new_smears: [Smear],
+  label: Label,
+  scale: Scale,
+) {
+  require newer.renews(new_smears, older, old_smears)
+
+  claim if older.instant(label, scale) returns answer and not answer.is_provisional {
+    newer.instant(label, scale) succeeds
+  }
+
+  claim if older.instant(label, scale) fails refusal and refusal.is_final() {
+    newer.instant(label, scale) fails again and again.reason == refusal.reason
+  }
+
+  position_stands(older, old_smears, newer, new_smears, label, scale)
+}
+
+// Between any scales, an unmarked conversion gives the same label, or is refused for the same
+// reason.
+pub proof fn unmarked_conversion_stands(
+  older: LeapTable,
+  old_smears: [Smear],
+  newer: LeapTable,
+  new_smears: [Smear],
+  start: Instant,
+  to: Scale,
+) {
+  require newer.renews(new_smears, older, old_smears)
+
+  claim if older.convert(start, to) returns answer and not answer.is_provisional {
+    newer.convert(start, to).label == answer.label
+  }
+
+  claim if older.convert(start, to) fails refusal and refusal.is_final() {
+    newer.convert(start, to) fails again and again.reason == refusal.reason
+  }
+
+  position_stands(older, old_smears, newer, new_smears, start.label, start.scale)
+  if older.position(start.label, start.scale) returns position {
+    label_stands(older, old_smears, newer, new_smears, position, to)
+  }
+}
+
+// An unmarked elapsed time stays the same, or stays refused. The reason could change, since a newer
+// table may refuse both instants.
+pub proof fn unmarked_elapsed_time_stands(
+  older: LeapTable,
+  old_smears: [Smear],
+  newer: LeapTable,
+  new_smears: [Smear],
+  a: Instant,
+  b: Instant,
+) {
+  require newer.renews(new_smears, older, old_smears)
+
+  claim if older.elapsed(a, b) returns span and not span.is_provisional {
+    newer.elapsed(a, b).nanos == span.nanos
+  }
+
+  claim if older.elapsed(a, b) fails refusal and refusal.is_final() { newer.elapsed(a, b) fails _ }
+
+  position_stands(older, old_smears, newer, new_smears, a.label, a.scale)
+  position_stands(older, old_smears, newer, new_smears, b.label, b.scale)
+}

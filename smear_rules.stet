@@ -117,3 +117,23 @@ pub spec fn Window.taken_up(self, day: Int, step: Int, reading: Int) -> Int {
   seconds = Int(@seconds_before) + @seconds_after
   if seconds == 0 { 0 } else { (step * (reading - @opens(day))).ceil_div(seconds) }
 }
+
+// This describes the same clock as `older` does, with other exceptions only from `expires` on. None
+// reaches further from midnight than an old window did, since nobody could have foreseen that.
+pub spec fn Smear.renews(self, older: Smear, expires: Date) -> Bool {
+  @name == older.name
+    and @window == older.window
+    and (every date: Date {
+      if date.day_number() < expires.day_number() {
+        @exceptions.get(date) == older.exceptions.get(date)
+      }
+    })
+    and every _, window in @exceptions { older.foresees(window) }
+}
+
+pub spec fn Smear.foresees(self, new: Window) -> Bool {
+  (new.seconds_before <= @window.seconds_before
+      or any _, window in @exceptions { new.seconds_before <= window.seconds_before })
+    and (new.seconds_after <= @window.seconds_after
+      or any _, window in @exceptions { new.seconds_after <= window.seconds_after })
+}

@@ -2,7 +2,7 @@
 
 part of smear
 
-// Returns the leap second's day, if a reading is in its window.
+// The day ends with a leap second, and the reading is in its window.
 pub spec fn is_smearing(smear: Smear, calendar: Calendar, day: DayNumber, reading: Int) -> Bool {
   calendar.step_on(day) != 0
     and smear.window_for(day).opens(day) <= reading < smear.window_for(day).closes(day)
@@ -14,7 +14,7 @@ pub proof fn outside_windows(
   ramps: Ramps,
   smear: Smear,
   calendar: Calendar,
-  day: DayNumber,
+  day: civil.Day,
   reading: Count,
   next: Count,
 ) {
@@ -56,5 +56,77 @@ pub proof fn inside_window(
     prove at >= 1
     prove bridges(ramps.list[at - 1], smear, calendar.eras[at - 1], calendar.eras[at])
     ramp.is_even(ramps, at - 1, reading)
+  }
+}
+
+// The calendars begin alike, and have the same leap seconds before `expires`.
+pub spec fn calendars_agree(older: Calendar, newer: Calendar, expires: Date) -> Bool {
+  newer.first_day() == older.first_day() and every day: civil.Day {
+    if older.first_day() <= day <= max(older.first_day(), expires.day_number()) {
+      newer.offset_on(day) == older.offset_on(day)
+    }
+  }
+}
+
+// No window for a leap second past the expiry, old or new, opens before a clock turns provisional.
+proof fn later_windows_are_marked(
+  older: Smear,
+  newer: Smear,
+  expires: Date,
+  day: DayNumber,
+  reading: Count,
+) {
+  require newer.renews(older, expires), not older.is_unsure_of(reading, expires)
+
+  claim if day >= expires.day_number() {
+    reading < older.window_for(day).opens(day) and reading < newer.window_for(day).opens(day)
+  } else {
+    newer.window_for(day) == older.window_for(day)
+  }
+}
+
+// An unmarked reading begins and ends at the same positions under a newer table.
+pub proof fn firm_reading_stands(
+  old_ramps: Ramps,
+  old_smear: Smear,
+  old_calendar: Calendar,
+  new_ramps: Ramps,
+  new_smear: Smear,
+  new_calendar: Calendar,
+  expires: Date,
+  reading: Count,
+  next: Count,
+) {
+  require follows(old_ramps, old_smear, old_calendar), follows(new_ramps, new_smear, new_calendar)
+  require calendars_agree(old_calendar, new_calendar, expires), new_smear.renews(old_smear, expires)
+  require not old_smear.is_unsure_of(reading, expires), next == reading + 1
+
+  spec stands = new_ramps.position(reading) == old_ramps.position(reading)
+    and new_ramps.position(next) == old_ramps.position(next)
+  claim stands
+
+  prove every day: DayNumber {
+    is_smearing(new_smear, new_calendar, day, reading)
+      == is_smearing(old_smear, old_calendar, day, reading)
+  } by {
+    later_windows_are_marked(old_smear, new_smear, expires, day, reading)
+  }
+
+  prove every day: DayNumber {
+    if is_smearing(old_smear, old_calendar, day, reading) { stands }
+  } by {
+    later_windows_are_marked(old_smear, new_smear, expires, day, reading)
+    prove new_calendar.step_on(day) == old_calendar.step_on(day)
+      and new_calendar.offset_on(day) == old_calendar.offset_on(day)
+    inside_window(old_ramps, old_smear, old_calendar, day, reading)
+    inside_window(old_ramps, old_smear, old_calendar, day, next)
+    inside_window(new_ramps, new_smear, new_calendar, day, reading)
+    inside_window(new_ramps, new_smear, new_calendar, day, next)
+  }
+
+  if every day: DayNumber { not is_smearing(old_smear, old_calendar, day, reading) } {
+    today = civil.Day(max(reading.floor_div(86_400 * 1_000_000_000), old_calendar.first_day()))
+    outside_windows(old_ramps, old_smear, old_calendar, today, reading, next)
+    outside_windows(new_ramps, new_smear, new_calendar, today, reading, next)
   }
 }

@@ -1,0 +1,135 @@
+// What a newer table does with the labels and positions that an older one was sure of.
+
+part of leaptime
+
+// Each clock of the older table has its like in the newer one, which gives its unmarked readings
+// the same positions, and begins no later, and no earlier than the older table thought possible.
+proof fn clock_stands(
+  older: LeapTable,
+  old_smears: [Smear],
+  newer: LeapTable,
+  new_smears: [Smear],
+  name: Text,
+  reading: Count,
+  next: Count,
+) {
+  require newer.renews(new_smears, older, old_smears), older.clocks.has(name), next == reading + 1
+
+  claim newer.clocks.has(name)
+
+  spec was = older.clocks[name]
+  spec now = newer.clocks[name]
+  claim was.first_possible <= now.first_reading <= was.first_reading
+  claim if reading < was.first_provisional {
+    now.ramps.position(reading) == was.ramps.position(reading)
+      and now.ramps.position(next) == was.ramps.position(next)
+  }
+
+  prove any smear in old_smears { smear.name == name }
+  if old_smears.first_where(smear => smear.name == name) is some(old_smear) {
+    prove any smear in new_smears { smear.renews(old_smear, older.expires) }
+    prove every new_smear in new_smears {
+      if new_smear.renews(old_smear, older.expires) {
+        newer.clocks.has(name)
+          and was.first_possible <= now.first_reading <= was.first_reading
+          and (reading >= was.first_provisional
+            or (now.ramps.position(reading) == was.ramps.position(reading)
+              and now.ramps.position(next) == was.ramps.position(next)))
+      }
+    } by {
+      prove older.has_smear(old_smear) and newer.has_smear(new_smear)
+      eve = older.calendar.first_day() - 1
+      prove old_smear.has_settled(was.first_reading, eve)
+      prove new_smear.has_settled(was.first_reading, eve)
+      prove new_smear.has_settled(now.first_reading, eve)
+      prove old_smear.may_have_settled(now.first_reading, eve, older.expires)
+      if reading < was.first_provisional {
+        smearing.firm_reading_stands(
+          was.ramps, old_smear, older.calendar, now.ramps, new_smear, newer.calendar, older.expires,
+          reading, next,
+        )
+      }
+    }
+  }
+}
+
+// An unmarked label keeps its position, and an unmarked refusal of one keeps its reason.
+proof fn position_stands(
+  older: LeapTable,
+  old_smears: [Smear],
+  newer: LeapTable,
+  new_smears: [Smear],
+  label: Label,
+  scale: Scale,
+) {
+  require newer.renews(new_smears, older, old_smears)
+
+  claim if older.position(label, scale) returns position
+      and not older.is_past_expiry(label, scale) {
+    newer.position(label, scale) == position
+  }
+
+  claim if older.position(label, scale) fails refusal and refusal.is_final() {
+    newer.position(label, scale) fails again and again.reason == refusal.reason
+  }
+
+  if scale is :smeared(name) and older.clocks.has(name) {
+    clock_stands(older, old_smears, newer, new_smears, name, label.count(), label.count() + 1)
+  }
+}
+
+// A position keeps its unmarked label, or its reason for having none.
+proof fn label_stands(
+  older: LeapTable,
+  old_smears: [Smear],
+  newer: LeapTable,
+  new_smears: [Smear],
+  position: Count,
+  scale: Scale,
+) {
+  require newer.renews(new_smears, older, old_smears), position.abs() <= 1 << 69
+
+  claim if older.label_at(position, scale) returns label
+      and not older.is_past_expiry(label, scale) {
+    newer.label_at(position, scale) == label
+  }
+
+  claim if older.label_at(position, scale) fails refusal and refusal.is_final() {
+    newer.label_at(position, scale) fails again and again.reason == refusal.reason
+  }
+
+  if scale is :smeared(name) {
+    if older.clocks.has(name) {
+      was = older.clocks[name].ramps
+      reading = Count(was.reading(position))
+      clock_stands(older, old_smears, newer, new_smears, name, reading, reading + 1)
+      now = newer.clocks[name].ramps
+      ramp.position_is_first_showing(was, reading, position)
+      ramp.position_is_first_showing(was, reading + 1, position)
+      ramp.position_is_first_showing(now, reading, position)
+      ramp.position_is_first_showing(now, reading + 1, position)
+    }
+  } else if older.label_at(position, scale) returns label {
+    label_leads_back(older, scale, position)
+    position_stands(older, old_smears, newer, new_smears, label, scale)
+    position_leads_back(newer, scale, label)
+  }
+}
+
+// Calendars that begin alike, and have the same leap seconds before a day, have one offset on it.
+proof fn same_steps_give_same_offset(older: Calendar, newer: Calendar, day: civil.Day) {
+  require newer.first_day() == older.first_day(), day >= older.first_day()
+  require newer.offset_on(older.first_day()) == older.offset_on(older.first_day())
+  require every earlier: time.DayNumber {
+    if earlier < day { newer.step_on(earlier) == older.step_on(earlier) }
+  }
+
+  decreases day - older.first_day()
+
+  claim newer.offset_on(day) == older.offset_on(day)
+
+  if day > older.first_day() {
+    same_steps_give_same_offset(older, newer, day - 1)
+    prove newer.step_on(day - 1) == older.step_on(day - 1)
+  }
+}
