@@ -296,6 +296,23 @@ pub proof fn smear_is_even_inside_window(
   smearing.inside_window(leaps.clocks[smear.name].ramps, smear, leaps.calendar, day, reading)
 }
 
+// When a smeared scale and UTC show one label, they're at most a second apart.
+pub proof fn smear_stays_near_civil_time(
+  leaps: LeapTable,
+  smear: Smear,
+  smeared: Instant,
+  utc: Instant,
+) {
+  require leaps.has_smear(smear), smeared.scale is :smeared(name) and name == smear.name
+  require utc.scale == :utc, utc.label == smeared.label
+
+  claim if leaps.elapsed(utc, smeared) returns span { span.nanos.abs() <= 1_000_000_000 }
+
+  if leaps.elapsed(utc, smeared) returns _ {
+    smearing.keeps_to_civil_time(leaps.clocks[smear.name].ramps, smear, leaps.calendar, utc.label)
+  }
+}
+
 // A smeared scale never jumps: instants a nanosecond apart get labels at most two apart.
 pub proof fn smear_never_jumps(leaps: LeapTable, a: Instant, b: Instant, name: Text) {
   require a.scale != :smeared(name), b.scale != :smeared(name)
