@@ -72,6 +72,8 @@ test "text that isn't a label is refused" {
     "2016-12-31T23:59:59.",
     "2016-12-31T23:59:59.5x",
     "2016-12-31T23:59:59.0000000001",
+    "2016-12-31T23:59:59.00000000001",
+    "2016-12-31T23:59:59.00000000010",
     "2016-12-31T23:59:60+09:00",
     "2016-12-31T23:59:59+24:00",
     "2016-12-31T23:59:59+09:00Z",
@@ -83,3 +85,18 @@ test "text that isn't a label is refused" {
 }
 
 test "a label reads back from its text" (label: Label) { expect Label.parse("{label}") == label }
+
+type ZoneMinutes = Int where -1439 <= it <= 1439
+
+test "any zone is taken off, even from a second 60" (zone: ZoneMinutes, second: u8) {
+  sign = if zone < 0 { "-" } else { "+" }
+  suffix = "{sign}{(zone.abs() / 60).zero_pad(2)}:{(zone.abs() % 60).zero_pad(2)}"
+
+  // It's 23:59 at Greenwich.
+  minutes = 23 * 60 + 59 + zone
+  date = if minutes < 24 * 60 { "2016-12-31" } else { "2017-01-01" }
+  clock = "{(minutes / 60 % 24).zero_pad(2)}:{(minutes % 60).zero_pad(2)}"
+  for seconds in [Int(second % 60).zero_pad(2), "60"] {
+    expect reprinted("{date}T{clock}:{seconds}{suffix}") == "2016-12-31T23:59:{seconds}"
+  }
+}

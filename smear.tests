@@ -49,6 +49,11 @@ test "a name has to be one that can be read back" {
     == "the smear \"{name}\" needs a name of ASCII letters, digits, -, _ or ."
 }
 
+test "a name may have just these ASCII characters" {
+  allowed = List.filled_by(128, i => "{Char(u8(i))}").filter(name => is_name(name))
+  expect allowed.join("") == "-.0123456789ABCDEFGHIJKLMNOPQRSTUVWXYZ_abcdefghijklmnopqrstuvwxyz"
+}
+
 test "a clock is known only where no unlisted leap second could reach it" {
   short = clock_for(Smear { name: "a", window: window(12 * hour, hour) })
   expect short.first_reading == hour * nanos_per_second
@@ -70,4 +75,18 @@ test "the widest window sets where a clock is known, whichever one that is" {
   clock = Clock.new(smear, Calendar.new(january(1), 10, leaps), expires: january(21))
   expect clock.first_reading == 2 * hour * nanos_per_second
   expect clock.first_provisional == 18 * day * nanos_per_second
+}
+
+test "a guess's window doesn't count toward where a newer table may begin" {
+  leaps = [5, 10, 21].map(number => Leap { date: january(number) })
+  exceptions = Map.of_pairs([
+    (january(5), window(0, 3 * hour)),
+    (january(10), window(0, 2 * hour)),
+    (january(21), window(0, 4 * hour)),
+  ])
+
+  smear = Smear { name: "a", window: window(0, hour), exceptions }
+  clock = Clock.new(smear, Calendar.new(january(1), 10, leaps), expires: january(21))
+  expect clock.first_possible == 3 * hour * nanos_per_second
+  expect clock.first_reading == 4 * hour * nanos_per_second
 }

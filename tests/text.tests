@@ -1,5 +1,5 @@
-import leaptime { Label, Reason, Scale }
-import ./history { real_table }
+import leaptime { Label, LeapError, Reason, Refusal, Scale, SmearError }
+import ./history { date, real_table }
 
 fn reprinted(text: Str) -> Text { "{real_table().parse(text)}" }
 
@@ -44,4 +44,15 @@ test "an instant reads back from its text, with its mark" (label: Label) {
       expect leaps.parse("{instant}") == instant
     }
   }
+}
+
+test "an error says what was wrong" {
+  day = date("1972-06-30")
+  expect "{LeapError.before_start(day)}"
+    == "the leap second on 1972-06-30 is before the table's start"
+  expect "{LeapError.listed_twice(day)}" == "1972-06-30 has more than one leap second"
+  expect "{SmearError { name: "a", problem: :name_taken }}" == `the smear "a" is listed twice`
+  expect "{Refusal { reason: :out_of_range }}" == "the time is outside the years 0 to 9999"
+  expect "{Refusal { reason: :malformed }}"
+    == "expected a date, a time and a scale, as in 2016-12-31T23:59:60.5 UTC"
 }
