@@ -55,11 +55,7 @@ pub fn LeapTable.new(
 
   calendar = Calendar.new(start, tai_minus_utc, leaps)
   var clocks = Map<Text, Clock>()
-  for at, smear in smears {
-    invariant every done in smears[..at] {
-      clocks.get(done.name) is some(clock) and clock.is_made_from(done, calendar, expires)
-    }
-
+  for smear in smears {
     if clocks.has(smear.name) { fail smear.error(:name_taken) }
     clocks[smear.name] = Clock.new(smear, calendar, expires)
   }

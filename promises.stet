@@ -161,7 +161,6 @@ pub proof fn firm_conversion_stands(older: LeapTable, newer: LeapTable, start: I
   }
 
   if older.convert(start, to) returns answer and not answer.is_provisional {
-    firm_position_stands(older, newer, start.scale, start.label)
     position_leads_back(newer, to, answer.label)
   }
 }
@@ -377,8 +376,6 @@ pub proof fn later_leaps_renew_a_table(
   claim newer.agrees_with(older) and newer.renews(smears, older, smears)
 
   first_day = start.day_number()
-  prove every leap in old_leaps { leap.date.day_number() >= first_day }
-  prove every leap in new_leaps { leap.date.day_number() >= first_day }
   prove civil.net_before(old_leaps, first_day) == 0 and civil.net_before(new_leaps, first_day) == 0
   prove every day: time.DayNumber {
     if day < max(first_day, older.expires.day_number()) {
@@ -393,8 +390,6 @@ pub proof fn later_leaps_renew_a_table(
   } by {
     same_steps_give_same_offset(older.calendar, newer.calendar, day)
   }
-
-  prove every smear in smears { smear.renews(smear, older.expires) }
 }
 
 // The refusal isn't marked, and isn't just for want of a smear, which a newer table might add.

@@ -59,13 +59,3 @@ proof fn position_leads_back(leaps: LeapTable, scale: Scale, label: Label) {
     }
   }
 }
-
-// Before a table's expiry, a newer table gives a label the same position.
-proof fn firm_position_stands(older: LeapTable, newer: LeapTable, scale: Scale, label: Label) {
-  require newer.agrees_with(older), scale is not :smeared(_)
-
-  claim if not older.is_past_expiry(label, scale)
-      and older.position(label, scale) returns position {
-    newer.position(label, scale) == position
-  }
-}

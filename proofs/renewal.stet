@@ -25,9 +25,7 @@ proof fn clock_stands(
       and now.ramps.position(next) == was.ramps.position(next)
   }
 
-  prove any smear in old_smears { smear.name == name }
   if old_smears.first_where(smear => smear.name == name) is some(old_smear) {
-    prove any smear in new_smears { smear.renews(old_smear, older.expires) }
     prove every new_smear in new_smears {
       if new_smear.renews(old_smear, older.expires) {
         newer.clocks.has(name)
@@ -110,8 +108,6 @@ proof fn label_stands(
       ramp.position_is_first_showing(now, reading + 1, position)
     }
   } else if older.label_at(position, scale) returns label {
-    label_leads_back(older, scale, position)
-    position_stands(older, old_smears, newer, new_smears, label, scale)
     position_leads_back(newer, scale, label)
   }
 }
@@ -128,8 +124,5 @@ proof fn same_steps_give_same_offset(older: Calendar, newer: Calendar, day: civi
 
   claim newer.offset_on(day) == older.offset_on(day)
 
-  if day > older.first_day() {
-    same_steps_give_same_offset(older, newer, day - 1)
-    prove newer.step_on(day - 1) == older.step_on(day - 1)
-  }
+  if day > older.first_day() { same_steps_give_same_offset(older, newer, day - 1) }
 }

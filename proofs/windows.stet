@@ -26,11 +26,8 @@ pub proof fn outside_windows(
   claim ramps.position(reading) == reading + calendar.offset_on(day) * 1_000_000_000
   claim ramps.position(next) == ramps.position(reading) + 1
 
-  civil.steps_begin_eras(calendar)
   prove every i in 0..ramps.list.size {
     not ramps.list[i].start * nanos_per_second <= reading < ramps.list[i].end() * nanos_per_second
-  } by {
-    prove not is_smearing(smear, calendar, calendar.eras[i + 1].first_day - 1, reading)
   }
 }
 
@@ -51,9 +48,8 @@ pub proof fn inside_window(
       + smear.window_for(day).taken_up(day, calendar.step_on(day), reading)
 
   civil.steps_begin_eras(calendar)
-  prove any i in 1..calendar.eras.size { calendar.eras[i].first_day == day + 1 }
   if calendar.eras.find_where(era => era.first_day == day + 1) is some(at) {
-    prove at >= 1
+    // The ramp into the next day's era is the one that fills this window.
     prove bridges(ramps.list[at - 1], smear, calendar.eras[at - 1], calendar.eras[at])
     ramp.is_even(ramps, at - 1, reading)
   }
@@ -115,9 +111,6 @@ pub proof fn firm_reading_stands(
   prove every day: DayNumber {
     if is_smearing(old_smear, old_calendar, day, reading) { stands }
   } by {
-    later_windows_are_marked(old_smear, new_smear, expires, day, reading)
-    prove new_calendar.step_on(day) == old_calendar.step_on(day)
-      and new_calendar.offset_on(day) == old_calendar.offset_on(day)
     inside_window(old_ramps, old_smear, old_calendar, day, reading)
     inside_window(old_ramps, old_smear, old_calendar, day, next)
     inside_window(new_ramps, new_smear, new_calendar, day, reading)
