@@ -24,5 +24,7 @@
 - A smear with no seconds before midnight runs straight through a removed 23:59:59, and so is a second behind UTC as its window begins.
 - A smear's name has only ASCII letters, digits, `-`, `_` and `.`, and no two are the same. An exception has to be for a date that has a leap second.
 - Converting an instant to its own scale leaves its label alone.
+- A refusal for an unknown smear isn't marked for that alone, though a newer table might add the smear.
+- If `elapsed` would refuse both instants, it gives the first one's refusal.
 - An instant is checked again by each table that it's given to.
 - Text with neither a scale nor a zone is refused, and so is a fraction finer than a nanosecond. A zone is taken off as it's read, and isn't printed.

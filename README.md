@@ -55,17 +55,32 @@ The first four fail with a `Refusal`, whose `reason` is `:malformed`, `:no_such_
 An Instant, an Elapsed and a Refusal each have `is_provisional`, and print "(provisional)" if it's set. It's set for civil and smeared times from the start of the expiry date on, and stays set on whatever is worked out from them. Uniform times alone never need it. To check an observed label again under a newer table, call `newer.instant(stale.label, stale.scale)`. To renew an answer, work it out again from the observation.
 
 ## What's proved
-These hold for every table and instant. Most are in promises.stet.
+These hold for every table and instant. Most are in promises.stet, and the rest are on the calls themselves.
+
+**Tables**
+- A table is accepted exactly if no leap second is before its start or shares a day, and each smear has a well-formed name of its own, has exceptions only for leap seconds, and has windows that last a second and don't overlap.
+- An accepted table has just your leap seconds and smears, and each smear's name leads to the windows that you gave it.
+
+**Labels and conversions**
+- `instant` accepts a UTC label exactly if it existed, going by your table's start and leap seconds. It accepts a smeared one exactly if it isn't a second 60, and is as long after the start as that smear's windows reach past midnight.
 - If a conversion between uniform or civil scales succeeds, then so does converting back, and it gives the same label to the nanosecond.
 - No conversion reverses the order of two instants, whatever their scales. A conversion to a smeared scale can be a nanosecond early, so two instants may tie.
-- `instant` accepts a UTC label exactly if it existed, going by your table's start and leap seconds.
-- The time between two UTC instants counts each of your leap seconds between them once, and converting one to TAI adds your table's offset for that day.
-- An unmarked conversion or elapsed time on uniform and civil scales is the same under any table that has the same start and agrees with yours up to its expiry. A mark is never lost by converting or subtracting.
-- The arithmetic of a smeared clock never runs backward, jumps or stalls (ramp.stet). It stays within a second of UTC, and agrees with it outside the windows that you gave (smear.stet). That a scale's name leads to the right clock is only tested.
+- The time between two UTC instants counts each of your leap seconds between them once, and converting one to TAI adds your table's offset for that day. GPS and TT are 19 s behind and 32.184 s ahead of TAI.
+- Outside your windows, converting between a smeared scale and UTC leaves any label that both have alone. Inside one, the scale takes up the leap second evenly. It never jumps or stalls, and stays within a second of UTC.
 - No call panics, whatever its input.
 
+**Provisional answers**
+- An Instant or an Elapsed is marked exactly if it comes from a marked instant or marked text, or involves a civil or smeared time past the expiry. A smeared time is also marked once any of its smear's windows could have opened for a leap second at the end of the expiry date.
+- Refusing a marked instant gives a marked refusal, unless its text is malformed. So does refusing to convert one that's past this table's expiry.
+- On every scale, a newer table accepts an unmarked instant, and gives the same label for an unmarked conversion and the same time for an unmarked `elapsed`. An unmarked refusal stays a refusal, unless it was for an unknown smear. Its reason stays too, except in `elapsed`.
+
+A newer table is one with the same start and offset, and the same leap seconds and smears up to the old expiry. Its later exceptions may reach no further from midnight than that smear's old windows did.
+
 ## What's only tested
-- Reading and printing text.
-- The offsets of GPS and TT, and that a smear is even. These are compared with a slow model, and with known values.
-- That unmarked refusals, and unmarked answers on smeared scales, stand when later leap seconds are announced.
-- Which tables are refused.
+- Which label and scale a text is read as, and how anything is printed. The proofs about `parse` begin once it has them.
+- Which characters a smear's name may have.
+- That an `:inserted` second adds one and a `:removed` one takes one away. The proofs read that from the same place as the code.
+- Which error or reason a refusal gives, and that `convert` refuses a valid instant only if the other scale is unknown or doesn't reach that far.
+- That an unmarked answer is still unmarked under a newer table.
+
+tests/model.tests also compares labels, elapsed times and marks with a slow model, on generated tables. No rule is left to a check at run time.

@@ -77,7 +77,12 @@ pub fn fraction_text(nanosecond: Int) -> Text {
 pub type Count = i128 where -(1 << 70) <= it <= 1 << 70
 
 // Returns the nanoseconds since 1970-01-01T00:00:00 on a clock whose days all have 86,400 seconds.
-pub fn Label.count(self) -> Count { i128(@day) * nanos_per_day + @nanos }
+pub fn Label.count(self) -> Count {
+  // Many promises are stated in counts, so this one doesn't rely on the code's constants.
+  claim result == @day * 86_400 * 1_000_000_000 + @nanos
+
+  i128(@day) * nanos_per_day + @nanos
+}
 
 // Undoes `count`, as for a Unix time in nanoseconds. Returns none outside the years 0 to 9999.
 pub fn Label.from_count(count: i128) -> Label? {
