@@ -114,3 +114,16 @@ test "where a smeared scale starts is provisional if it depends on a guess's win
   expect outcome(guessing, label("2017-01-01", 12, 0, 0), from, to) == "2017-01-01T12:00:00 {to}"
   expect outcome(sure, label("2017-01-01", 1, 0, 0), from, to) == too_early
 }
+
+test "a wider window for a newly announced leap second leaves earlier answers alone" {
+  (start, day) = (date("2017-01-01"), date("2026-12-31"))
+  smear = Smear { name: "a", window: Window { seconds_before: 1000, seconds_after: 0 } }
+  widened = Smear { ..smear, exceptions: Map.of_pairs([(day, noon_to_noon)]) }
+  older = LeapTable.new(start, 37, [], date("2026-06-28"), [smear])
+  newer = LeapTable.new(start, 37, [Leap { date: day }], date("2027-06-28"), [widened])
+
+  (from, to) = each((Scale.utc, Scale.smeared("a")), (Scale.smeared("a"), Scale.utc))
+  morning = label("2017-01-01", 6, 0, 0)
+  expect outcome(older, morning, from, to) == "2017-01-01T06:00:00 {to}"
+  expect outcome(newer, morning, from, to) == "2017-01-01T06:00:00 {to}"
+}
