@@ -119,7 +119,7 @@ pub spec fn Window.taken_up(self, day: Int, step: Int, reading: Int) -> Int {
 }
 
 // This describes the same clock as `older` does, with other exceptions only from `expires` on. None
-// reaches further from midnight than an old window did, since nobody could have foreseen that.
+// opens sooner than the older table could have foreseen.
 pub spec fn Smear.renews(self, older: Smear, expires: Date) -> Bool {
   @name == older.name
     and @window == older.window
@@ -131,9 +131,10 @@ pub spec fn Smear.renews(self, older: Smear, expires: Date) -> Bool {
     and every _, window in @exceptions { older.foresees(window) }
 }
 
+// Even for a leap second at the end of the expiry date, the window would open on that date, or no
+// sooner than one of this smear's. It may close at any time.
 pub spec fn Smear.foresees(self, new: Window) -> Bool {
-  (new.seconds_before <= @window.seconds_before
-      or any _, window in @exceptions { new.seconds_before <= window.seconds_before })
-    and (new.seconds_after <= @window.seconds_after
-      or any _, window in @exceptions { new.seconds_after <= window.seconds_after })
+  new.seconds_before <= 86_400
+    or new.seconds_before <= @window.seconds_before
+    or any _, window in @exceptions { new.seconds_before <= window.seconds_before }
 }

@@ -197,15 +197,14 @@ test "conversions agree with the model" (world: World, probe: Probe) {
 }
 
 // Returns a world that's the same up to this one's expiry, and has `news` from there on. A new
-// exception is kept only if it reaches no further than the old windows, as NOTES.md explains.
+// exception is kept unless it opens over a day early and before any old window (see NOTES.md).
 fn World.renewed(self, news: DayEnds) -> World {
   known = @shapes("s")
   ends = List.filled_by(6, i => {
     if i < @expires { return @ends.get(i) else DayEnd {} }
     end = news.get(i) else DayEnd {}
     is_foreseen = end.exception is some(new)
-      and known.any(shape => shape.before >= new.before)
-      and known.any(shape => shape.after >= new.after)
+      and (new.before <= 86_400 or known.any(shape => shape.before >= new.before))
     if is_foreseen { end } else { DayEnd { step: end.step } }
   })
 
