@@ -4,7 +4,8 @@
 - **Is the expiry date itself past the expiry?** Here it is. A table expires at the UTC midnight that begins that date, as the published leap-seconds.list does. Marking a day too many is safer than a day too few.
 - **Does "never reverses" allow a tie?** Here it does, on smeared scales alone. A clock that shows 86,400 seconds while 86,401 pass has to give some neighboring nanoseconds one label.
 - **Is 23:59:60 past the expiry a label that "never existed"?** Nobody knows yet. Unless the table lists it, it's refused, and the refusal is marked provisional.
-- **What if a newer table gives a smear a wider window than any it had?** The older table couldn't have known how far to mark. So rule 5 takes a smear's new exceptions to reach no further from midnight than its old windows did. A wider one can change unmarked smeared answers just before the old expiry, and refuse ones just after the start.
+- **May a smear's window open more than a day before midnight?** Here it may, and that leaves one hole in rule 5. If a newer table adds such a window, opening sooner than any that the smear had, the older table couldn't have known how far to mark. Unmarked smeared answers just before its expiry can then change, by up to a second. Refusing such windows would close the hole, but would rule out a smear that lasts a week.
+- **Which window did a clock use for a leap second just before the table's start?** Here it's the smear's usual one. If the clock used a longer one, the table has to start early enough to list that leap second and its exception, or the first hours can be off by up to a second.
 - **What shape is a smear?** The spec doesn't say. Here it's linear.
 
 ## Rules that must always hold
@@ -18,7 +19,7 @@
 ## Other rules
 - Civil time begins at the table's start. Only whole leap seconds are covered, so a real table starts in 1972 or later.
 - A leap second may end any day, but only one a day, and none before the start. One on or after the expiry date is a guess, which is used and marked.
-- A smeared scale begins as long after the table's start as its windows reach past midnight, since it might be finishing a leap second that the table doesn't have. If only the window for a guessed leap second reaches that far, the refusal is marked provisional.
+- A smeared scale begins as long after the table's start as its usual window reaches past midnight, since it might be finishing a leap second that the table doesn't have.
 - If a smear's windows begin more than a day before midnight, it turns provisional before the expiry: at the earliest time that it could begin on a leap second at the end of the expiry date.
 - A smear applies to every leap second in the table. Its windows may touch but not overlap, and each has to last at least a second, both on the clock and in real time.
 - A smear with no seconds before midnight runs straight through a removed 23:59:59, and so is a second behind UTC as its window begins.

@@ -62,7 +62,7 @@ These hold for every table and instant. Most are in promises.stet, and the rest 
 - An accepted table has just your leap seconds and smears, and each smear's name leads to the windows that you gave it.
 
 **Labels and conversions**
-- `instant` accepts a UTC label exactly if it existed, going by your table's start and leap seconds. It accepts a smeared one exactly if it isn't a second 60, and is as long after the start as that smear's windows reach past midnight.
+- `instant` accepts a UTC label exactly if it existed, going by your table's start and leap seconds. It accepts a smeared one exactly if it isn't a second 60, and is as long after the start as that smear's usual window reaches past midnight.
 - If a conversion between uniform or civil scales succeeds, then so does converting back, and it gives the same label to the nanosecond.
 - No conversion reverses the order of two instants, whatever their scales. A conversion to a smeared scale can be a nanosecond early, so two instants may tie.
 - The time between two UTC instants counts each of your leap seconds between them once, and converting one to TAI adds your table's offset for that day. GPS and TT are 19 s behind and 32.184 s ahead of TAI.
@@ -74,7 +74,7 @@ These hold for every table and instant. Most are in promises.stet, and the rest 
 - Refusing a marked instant gives a marked refusal, unless its text is malformed. So does refusing to convert one that's past this table's expiry.
 - On every scale, a newer table accepts an unmarked instant, and gives the same label for an unmarked conversion and the same time for an unmarked `elapsed`. An unmarked refusal stays a refusal, unless it was for an unknown smear. Its reason stays too, except in `elapsed`.
 
-A newer table is one with the same start and offset, and the same leap seconds and smears up to the old expiry. Its later exceptions may reach no further from midnight than that smear's old windows did.
+A newer table is one with the same start and offset, and the same leap seconds and exceptions up to the old expiry. Each smear keeps its usual window, so if a clock changes its window, add an exception. One case is left out, and can change an unmarked answer: a new exception that opens more than a day before midnight, and sooner than any of that smear's old windows.
 
 ## What's only tested
 - Which label and scale a text is read as, and how anything is printed. The proofs about `parse` begin once it has them.

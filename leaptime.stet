@@ -146,10 +146,7 @@ fn LeapTable.position(self, label: Label, scale: Scale) -> Count fails Refusal {
       clock = @clock(name)
       if label.is_leap_second() { fail Refusal { reason: :no_such_label } }
       reading = label.count()
-      if reading < clock.first_reading {
-        fail Refusal { reason: :before_table, is_provisional: reading >= clock.first_possible }
-      }
-
+      if reading < clock.first_reading { fail Refusal { reason: :before_table } }
       clock.ramps.position(reading)
     }
   }
@@ -179,8 +176,7 @@ fn LeapTable.label_at(self, position: Count, scale: Scale) -> Label fails Refusa
       clock = @clock(name)
       reading = clock.ramps.reading(position)
       if reading < clock.first_reading {
-        is_provisional = reading >= min(clock.first_possible, clock.first_provisional)
-        fail Refusal { reason: :before_table, is_provisional }
+        fail Refusal { reason: :before_table, is_provisional: reading >= clock.first_provisional }
       }
 
       Label.from_count(reading) else fail after_last_year

@@ -186,8 +186,8 @@ pub spec fn LeapTable.has_smears(self, smears: [Smear]) -> Bool {
   }
 }
 
-// A smeared label is accepted exactly if it isn't a second 60, and the clock has surely finished
-// any leap second from before the table's start.
+// A smeared label is accepted exactly if it isn't a second 60, and the clock's usual window
+// would have closed for a leap second just before the table's start.
 pub proof fn only_real_smeared_labels_are_accepted(
   leaps: LeapTable,
   smear: Smear,
@@ -198,7 +198,7 @@ pub proof fn only_real_smeared_labels_are_accepted(
 
   claim (leaps.instant(label, scale) returns _)
     == (label.nanos < 86_400 * 1_000_000_000
-      and smear.has_settled(label.count(), leaps.calendar.first_day() - 1))
+      and label.count() >= smear.window.closes(leaps.calendar.first_day() - 1))
 }
 
 // The claims on `instant`, `convert` and `elapsed` say that an answer is marked exactly if one of

@@ -44,54 +44,21 @@ pub fn Smear.error(self, problem: SmearProblem) -> SmearError {
 
 fn Smear.window_on(self, date: Date) -> Window { @exceptions.get(date) else @window }
 
-// Returns how far this clock's windows ever reach to each side of midnight.
-fn Smear.reach(self) -> Window {
-  claim result.seconds_before >= @window.seconds_before
-    and result.seconds_after >= @window.seconds_after
-  claim every _, window in @exceptions {
-    result.seconds_before >= window.seconds_before and result.seconds_after >= window.seconds_after
-  }
+// Returns how long before midnight the earliest of this clock's windows opens.
+fn Smear.most_seconds_before(self) -> u32 {
+  claim result >= @window.seconds_before
+    and every _, window in @exceptions { result >= window.seconds_before }
+  claim result == @window.seconds_before
+    or any _, window in @exceptions { result == window.seconds_before }
 
-  claim result.seconds_before == @window.seconds_before
-    or any _, window in @exceptions { result.seconds_before == window.seconds_before }
-  claim result.seconds_after == @window.seconds_after
-    or any _, window in @exceptions { result.seconds_after == window.seconds_after }
-
-  var reach = @window
-  for _, window in @exceptions {
-    reach.seconds_before = max(reach.seconds_before, window.seconds_before)
-    reach.seconds_after = max(reach.seconds_after, window.seconds_after)
-  }
-
-  reach
-}
-
-// Returns how far its windows reach past midnight, leaving out those for guessed leap seconds.
-fn Smear.firm_seconds_after(self, expires: Date) -> u32 {
-  claim result >= @window.seconds_after and every date, window in @exceptions {
-    if date.day_number() < expires.day_number() { result >= window.seconds_after }
-  }
-
-  claim result == @window.seconds_after or any date, window in @exceptions {
-    date.day_number() < expires.day_number() and result == window.seconds_after
-  }
-
-  var seconds = @window.seconds_after
-  for date, window in @exceptions {
-    if date.day_number() < expires.day_number() { seconds = max(seconds, window.seconds_after) }
-  }
-
+  var seconds = @window.seconds_before
+  for _, window in @exceptions { seconds = max(seconds, window.seconds_before) }
   seconds
 }
 
-// The table says nothing of readings before `first_reading`, though if its guesses are wrong, a
-// newer one may begin at `first_possible`. It can't be sure of those from `first_provisional` on.
-pub data Clock {
-  ramps: Ramps,
-  first_possible: Count,
-  first_reading: Count,
-  first_provisional: Count,
-}
+// The table says nothing of readings before `first_reading`, and can't be sure of those from
+// `first_provisional` on.
+pub data Clock { ramps: Ramps, first_reading: Count, first_provisional: Count }
 
 pub fn Clock.new(smear: Smear, calendar: Calendar, expires: Date) -> Clock fails SmearError {
   claim succeeds == smear.suits(calendar)
@@ -104,16 +71,17 @@ pub fn Clock.new(smear: Smear, calendar: Calendar, expires: Date) -> Clock fails
     if not calendar.has_leap_on(date) { fail smear.error(:no_leap_on(date)) }
   }
 
-  // The clock may still be smearing a leap second from just before the start. And it may already
-  // be smearing one that's yet to be announced, which can come as soon as the expiry date ends.
-  reach = smear.reach()
-  start = calendar.first_day() * seconds_per_day
-  warning = max(Int(reach.seconds_before) - seconds_per_day, 0)
+  // The clock may still be smearing a leap second from just before the start. Exceptions don't
+  // count here, since a newer table may add one, and that mustn't move the start.
+  first_second = calendar.first_day() * seconds_per_day + smear.window.seconds_after
+
+  // It may already be smearing one that's yet to be announced, which can come as soon as the expiry
+  // date ends.
+  warning = max(Int(smear.most_seconds_before()) - seconds_per_day, 0)
   first_provisional_second = expires.day_number() * seconds_per_day - warning
   Clock {
     ramps: lay_ramps(smear, calendar),
-    first_possible: i128(start + smear.firm_seconds_after(expires)) * nanos_per_second,
-    first_reading: i128(start + reach.seconds_after) * nanos_per_second,
+    first_reading: i128(first_second) * nanos_per_second,
     first_provisional: i128(first_provisional_second) * nanos_per_second,
   }
 }

@@ -61,11 +61,11 @@ test "a clock is known only where no unlisted leap second could reach it" {
 
   exceptions = Map.of_pairs([(january(10), window(3 * day, 2 * hour))])
   long = clock_for(Smear { name: "a", window: window(hour, hour), exceptions })
-  expect long.first_reading == 2 * hour * nanos_per_second
+  expect long.first_reading == hour * nanos_per_second
   expect long.first_provisional == 18 * day * nanos_per_second
 }
 
-test "the widest window sets where a clock is known, whichever one that is" {
+test "the usual window sets where a clock begins, and the widest where it turns provisional" {
   (narrow, wide) = (window(hour, hour), window(3 * day, 2 * hour))
   (usual, first, second) =
     each((wide, narrow, narrow), (narrow, wide, narrow), (narrow, narrow, wide))
@@ -73,11 +73,11 @@ test "the widest window sets where a clock is known, whichever one that is" {
   exceptions = Map.of_pairs([(january(5), first), (january(15), second)])
   smear = Smear { name: "a", window: usual, exceptions }
   clock = Clock.new(smear, Calendar.new(january(1), 10, leaps), expires: january(21))
-  expect clock.first_reading == 2 * hour * nanos_per_second
+  expect clock.first_reading == Int(usual.seconds_after) * nanos_per_second
   expect clock.first_provisional == 18 * day * nanos_per_second
 }
 
-test "a guess's window doesn't count toward where a newer table may begin" {
+test "no exception moves where a clock begins, whether or not it's for a guess" {
   leaps = [5, 10, 21].map(number => Leap { date: january(number) })
   exceptions = Map.of_pairs([
     (january(5), window(0, 3 * hour)),
@@ -87,6 +87,5 @@ test "a guess's window doesn't count toward where a newer table may begin" {
 
   smear = Smear { name: "a", window: window(0, hour), exceptions }
   clock = Clock.new(smear, Calendar.new(january(1), 10, leaps), expires: january(21))
-  expect clock.first_possible == 3 * hour * nanos_per_second
-  expect clock.first_reading == 4 * hour * nanos_per_second
+  expect clock.first_reading == hour * nanos_per_second
 }

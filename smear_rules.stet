@@ -55,26 +55,11 @@ pub spec fn Smear.is_unsure_of(self, reading: Int, expires: Date) -> Bool {
     or any _, window in @exceptions { reading >= window.opens(day) }
 }
 
-// By this reading, each of the smear's windows would have closed for a leap second that ended a
-// day.
-pub spec fn Smear.has_settled(self, reading: Int, day: Int) -> Bool {
-  reading >= @window.closes(day)
-    and every _, window in @exceptions { reading >= window.closes(day) }
-}
-
-// The same, leaving out the windows for guessed leap seconds.
-pub spec fn Smear.may_have_settled(self, reading: Int, day: Int, expires: Date) -> Bool {
-  reading >= @window.closes(day) and every date, window in @exceptions {
-    if date.day_number() < expires.day_number() { reading >= window.closes(day) }
-  }
-}
-
 // The clock has this smear's windows, and they alone say where it begins and turns provisional.
 pub spec fn Clock.is_made_from(self, smear: Smear, calendar: Calendar, expires: Date) -> Bool {
   eve = calendar.first_day() - 1
   follows(@ramps, smear, calendar) and every reading: Count {
-    (reading >= @first_possible) == smear.may_have_settled(reading, eve, expires)
-      and (reading >= @first_reading) == smear.has_settled(reading, eve)
+    (reading >= @first_reading) == (reading >= smear.window.closes(eve))
       and (reading >= @first_provisional) == smear.is_unsure_of(reading, expires)
   }
 }

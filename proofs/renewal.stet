@@ -2,8 +2,8 @@
 
 part of leaptime
 
-// Each clock of the older table has its like in the newer one, which gives its unmarked readings
-// the same positions, and begins no later, and no earlier than the older table thought possible.
+// Each clock of the older table has its like in the newer one, which begins at the same reading,
+// and gives its unmarked readings the same positions.
 proof fn clock_stands(
   older: LeapTable,
   old_smears: [Smear],
@@ -19,7 +19,7 @@ proof fn clock_stands(
 
   spec was = older.clocks[name]
   spec now = newer.clocks[name]
-  claim was.first_possible <= now.first_reading <= was.first_reading
+  claim now.first_reading == was.first_reading
   claim if reading < was.first_provisional {
     now.ramps.position(reading) == was.ramps.position(reading)
       and now.ramps.position(next) == was.ramps.position(next)
@@ -29,7 +29,7 @@ proof fn clock_stands(
     prove every new_smear in new_smears {
       if new_smear.renews(old_smear, older.expires) {
         newer.clocks.has(name)
-          and was.first_possible <= now.first_reading <= was.first_reading
+          and now.first_reading == was.first_reading
           and (reading >= was.first_provisional
             or (now.ramps.position(reading) == was.ramps.position(reading)
               and now.ramps.position(next) == was.ramps.position(next)))
@@ -37,10 +37,8 @@ proof fn clock_stands(
     } by {
       prove older.has_smear(old_smear) and newer.has_smear(new_smear)
       eve = older.calendar.first_day() - 1
-      prove old_smear.has_settled(was.first_reading, eve)
-      prove new_smear.has_settled(was.first_reading, eve)
-      prove new_smear.has_settled(now.first_reading, eve)
-      prove old_smear.may_have_settled(now.first_reading, eve, older.expires)
+      prove was.first_reading == old_smear.window.closes(eve)
+      prove now.first_reading == new_smear.window.closes(eve)
       if reading < was.first_provisional {
         smearing.firm_reading_stands(
           was.ramps, old_smear, older.calendar, now.ramps, new_smear, newer.calendar, older.expires,

@@ -76,10 +76,8 @@ fn World.day_length(self, index: Int) -> Int {
   day + if index < @ends.size { @ends[index].step * second } else { 0 }
 }
 
-// Returns when a smeared clock has surely finished any leap second from before the table.
-fn World.first_shown(self, name: Str) -> Int {
-  (@shapes(name).map(shape => Int(shape.after)).max() else panic("no usual window")) * second
-}
+// Returns when a smear's usual window would have closed for a leap second just before the table.
+fn World.first_shown(self, name: Str) -> Int { Int(@shape_on(name, -1).after) * second }
 
 // Returns the label's TAI nanoseconds, or none if the table shouldn't accept it.
 fn World.tai(self, label: Label, scale: Scale) -> Int? {

@@ -100,7 +100,7 @@ test "where a smeared scale starts is provisional if it depends on a guess" {
     == "the time is earlier than the leap second table covers (provisional)"
 }
 
-test "where a smeared scale starts is provisional if it depends on a guess's window" {
+test "a smeared scale starts as its usual window closes, whatever its exceptions" {
   day = date("2030-06-30")
   window = Window { seconds_before: 0, seconds_after: 3600 }
   smear = Smear { name: "a", window, exceptions: Map.of_pairs([(day, noon_to_noon)]) }
@@ -109,10 +109,11 @@ test "where a smeared scale starts is provisional if it depends on a guess's win
 
   (from, to) = each((Scale.tai, Scale.smeared("a")), (Scale.smeared("a"), Scale.tai))
   too_early = "the time is earlier than the leap second table covers"
-  expect outcome(guessing, label("2017-01-01", 0, 59, 59, 999_999_999), from, to) == too_early
-  expect outcome(guessing, label("2017-01-01", 1, 0, 0), from, to) == "{too_early} (provisional)"
-  expect outcome(guessing, label("2017-01-01", 12, 0, 0), from, to) == "2017-01-01T12:00:00 {to}"
-  expect outcome(sure, label("2017-01-01", 1, 0, 0), from, to) == too_early
+  for leaps in [guessing, sure] {
+    expect outcome(leaps, label("2017-01-01", 0, 59, 59, 999_999_999), from, to) == too_early
+    expect outcome(leaps, label("2017-01-01", 1, 0, 0), from, to) == "2017-01-01T01:00:00 {to}"
+    expect outcome(leaps, label("2017-01-01", 12, 0, 0), from, to) == "2017-01-01T12:00:00 {to}"
+  }
 }
 
 test "a wider window for a newly announced leap second leaves earlier answers alone" {
