@@ -33,6 +33,8 @@ test refusal {
   "2016-12-31T23:59:60 TT"            => :no_such_label
   "2016-12-31T23:59:59 smeared:other" => :unknown_smear
   "1971-12-31T23:59:60 UTC"           => :before_table
+  "9999-12-31T23:59:59-08:00"         => :out_of_range
+  "0000-01-01T00:00:00+09:00 TAI"     => :out_of_range
 }
 
 test "an instant reads back from its text, with its mark" (label: Label) {
