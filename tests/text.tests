@@ -37,6 +37,33 @@ test refusal {
   "0000-01-01T00:00:00+09:00 TAI"     => :out_of_range
 }
 
+type MinuteOfDay = Int where 0 <= it < 24 * 60
+
+fn clock_text(minute: MinuteOfDay) -> Text {
+  "{(minute / 60).zero_pad(2)}:{(minute % 60).zero_pad(2)}"
+}
+
+test "a time in any zone is read, or else is out of range" (
+  minute: MinuteOfDay,
+  zone: MinuteOfDay,
+  is_east: Bool,
+  is_provisional: Bool,
+) {
+  leaps = real_table()
+  (sign, ahead) = if is_east { ("+", zone) } else { ("-", -zone) }
+  mark = if is_provisional { " (provisional)" } else { "" }
+  for day in ["0000-01-01", "0000-01-02", "9999-12-30", "9999-12-31"] {
+    text = "{day}T{clock_text(minute)}:00{sign}{clock_text(zone)} TAI{mark}"
+    minutes = date(day).day_number() * 24 * 60 + minute - ahead
+    if Label.from_count(i128(minutes) * 60_000_000_000) is some(label) {
+      expect "{leaps.parse(text)}" == "{label} TAI{mark}"
+    } else {
+      expect (leaps.parse(text) fails refusal)
+        and refusal == Refusal { reason: :out_of_range, is_provisional }
+    }
+  }
+}
+
 test "an instant reads back from its text, with its mark" (label: Label) {
   leaps = real_table()
   scales: List<Scale> = [:tai, :gps, :tt, :utc, :smeared("noon")]
