@@ -29,3 +29,4 @@
 - If `elapsed` would refuse both instants, it gives the first one's refusal.
 - An instant is checked again by each table that it's given to.
 - Text with neither a scale nor a zone is refused, and so is a fraction finer than a nanosecond. A zone is taken off as it's read, and isn't printed.
+- A date or time that no table could accept, such as February 30 or a second 60 that isn't at 23:59 once its zone is off, is refused as malformed.

@@ -57,22 +57,23 @@ pub fn LeapTable.parse(self, text: Str) -> Instant fails Refusal {
 
   claim if fails refusal and has_mark { refusal.is_provisional or refusal.reason == :malformed }
 
-  (label, scale) = parse_tagged(text.trim_suffix(provisional_mark))
+  (parsed, scale) = parse_tagged(text.trim_suffix(provisional_mark))
     else fail Refusal { reason: :malformed }
   is_marked = text.ends_with(provisional_mark)
+  label = parsed.label() else fail Refusal { reason: :out_of_range, is_provisional: is_marked }
   var instant = @instant(label, scale) catch e { fail e.marked_if(is_marked) }
   if is_marked { instant.is_provisional = true }
   instant
 }
 
-fn parse_tagged(text: Str) -> (Label, Scale)? {
+fn parse_tagged(text: Str) -> (Parsed, Scale)? {
   (front, last_word) = text.cut_last(' ')
   if last_word is some(word) and Scale.parse(word) is some(scale) {
-    return (try Label.parse(front), scale)
+    return (try Parsed.of(front), scale)
   }
 
   // A bare label is refused, since the wrong guess at its scale could be off by a minute.
-  if labels.has_zone(text) { (try Label.parse(text), :utc) } else { none }
+  if labels.has_zone(text) { (try Parsed.of(text), :utc) } else { none }
 }
 
 // True elapsed time. It can be negative, and can be more than the 292 years that would fit an Int.

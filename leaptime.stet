@@ -11,7 +11,7 @@ must not panic
 
 import time { Date }
 import ./civil { Calendar }
-import ./label as labels { nanos_per_second }
+import ./label as labels { Parsed, nanos_per_second }
 import ./ramp
 import ./smear as smearing { Clock }
 
