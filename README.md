@@ -66,6 +66,7 @@ These hold for every table and instant. Most are in promises.stet, and the rest 
 - If a conversion between uniform or civil scales succeeds, then so does converting back, and it gives the same label to the nanosecond.
 - No conversion reverses the order of two instants, whatever their scales. A conversion to a smeared scale can be a nanosecond early, so two instants may tie.
 - The time between two UTC instants counts each of your leap seconds between them once, and converting one to TAI adds your table's offset for that day. GPS and TT are 19 s behind and 32.184 s ahead of TAI.
+- `elapsed` accepts any two instants that `instant` does. On any scales, it gives the difference of their TAI labels.
 - Outside your windows, converting between a smeared scale and UTC leaves any label that both have alone. Inside one, the scale takes up the leap second evenly. It never jumps or stalls, and stays within a second of UTC.
 - No call panics, whatever its input.
 

@@ -124,6 +124,17 @@ pub proof fn each_leap_counts_once(
   claim leaps.elapsed(a, b).nanos == seconds * 1_000_000_000 + b.label.nanos - a.label.nanos
 }
 
+// On any scales, the time between two instants is the difference of their TAI labels. It's refused
+// only if one of the instants is.
+pub proof fn elapsed_time_is_tai_time(leaps: LeapTable, a: Instant, b: Instant) {
+  claim (leaps.elapsed(a, b) returns _)
+    == ((leaps.instant(a.label, a.scale) returns _) and (leaps.instant(b.label, b.scale) returns _))
+
+  claim if leaps.convert(a, :tai) returns start and leaps.convert(b, :tai) returns end {
+    leaps.elapsed(a, b).nanos == end.label.count() - start.label.count()
+  }
+}
+
 // An instant's TAI label is its UTC label plus the table's offset on that day.
 pub proof fn tai_is_utc_plus_offset(
   leaps: LeapTable,
