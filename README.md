@@ -62,10 +62,10 @@ These hold for every table and instant. Most are in promises.stet, and the rest 
 - An accepted table has just your leap seconds and smears, and each smear's name leads to the windows that you gave it.
 
 **Labels and conversions**
-- `instant` accepts a UTC label exactly if it existed, going by your table's start and leap seconds. It accepts a smeared one exactly if it isn't a second 60, and is as long after the start as that smear's usual window reaches past midnight.
+- `instant` accepts a UTC label exactly if it existed, going by your table's start and leap seconds. It accepts any uniform or smeared label but a second 60, except that a smeared scale begins late, by as long as its usual window reaches past midnight.
 - If a conversion between uniform or civil scales succeeds, then so does converting back, and it gives the same label to the nanosecond.
 - No conversion reverses the order of two instants, whatever their scales. A conversion to a smeared scale can be a nanosecond early, so two instants may tie.
-- The time between two UTC instants counts each of your leap seconds between them once, and converting one to TAI adds your table's offset for that day. GPS and TT are 19 s behind and 32.184 s ahead of TAI.
+- The time between two UTC instants gains a second for each inserted one between them, and loses one for each removed one. Converting UTC to TAI adds your table's offset for that day. GPS and TT are 19 s behind and 32.184 s ahead of TAI.
 - `elapsed` accepts any two instants that `instant` does. On any scales, it gives the difference of their TAI labels.
 - Outside your windows, converting between a smeared scale and UTC leaves any label that both have alone. Inside one, the scale takes up the leap second evenly. It never jumps or stalls, and stays within a second of UTC.
 - No call panics, whatever its input.
@@ -80,7 +80,6 @@ A newer table is one with the same start and offset, and the same leap seconds a
 ## What's only tested
 - Which label and scale a text is read as, and how anything is printed. The proofs about `parse` begin once it has them.
 - Which characters a smear's name may have.
-- That an `:inserted` second adds one and a `:removed` one takes one away. The proofs read that from the same place as the code.
 - Which error or reason a refusal gives, and that `convert` refuses a valid instant only if the other scale is unknown or doesn't reach that far.
 - That an unmarked answer is still unmarked under a newer table.
 

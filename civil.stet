@@ -10,6 +10,9 @@ pub table Adjustment | seconds: Int {
   removed            | -1
 }
 
+// The other claims read these signs from the table, as the code does.
+claim Adjustment.inserted.seconds == 1 and Adjustment.removed.seconds == -1
+
 // A leap second at the end of this UTC date. Either 23:59:60 is inserted, or 23:59:59 is removed.
 pub data Leap { date: Date, adjustment: Adjustment = :inserted }
 

@@ -106,6 +106,13 @@ pub proof fn only_real_labels_are_accepted(
     == (label.day >= start.day_number() and label.nanos < (86_400 + leap) * 1_000_000_000)
 }
 
+// A uniform scale has every label but a second 60, whatever the table.
+pub proof fn uniform_labels_are_accepted(leaps: LeapTable, label: Label, scale: Scale) {
+  require scale is :tai | :gps | :tt
+
+  claim (leaps.instant(label, scale) returns _) == (label.nanos < 86_400 * 1_000_000_000)
+}
+
 // The time between two UTC instants is the difference of their labels, plus each leap second
 // between.
 pub proof fn each_leap_counts_once(
