@@ -6,6 +6,7 @@
 - **Is 23:59:60 past the expiry a label that "never existed"?** Nobody knows yet. Unless the table lists it, it's refused, and the refusal is marked provisional.
 - **May a smear's window open more than a day before midnight?** Here it may, and that leaves one hole in rule 5. If a newer table adds such a window, opening sooner than any that the smear had, the older table couldn't have known how far to mark. Unmarked smeared answers just before its expiry can then change, by up to a second. Refusing such windows would close the hole, but would rule out a smear that lasts a week.
 - **Which window did a clock use for a leap second just before the table's start?** Here it's the smear's usual one. If the clock used a longer one, the table has to start early enough to list that leap second and its exception, or the first hours can be off by up to a second.
+- **Is `Label.count` a conversion that has to keep order?** Here it isn't. It's Unix time, so it puts 23:59:60.9 after 00:00:00.1. It could instead return none for a second 60, which would change its type for callers.
 - **What shape is a smear?** The spec doesn't say. Here it's linear.
 
 ## Rules that must always hold

@@ -49,7 +49,7 @@ A `Leap` has the date that ends with the leap second, and `adjustment: :removed`
 | `leaps.elapsed(from, to)` | Returns the true time between instants on any scales, with `nanos` as an i128 |
 | `Label.of(date, hour, minute, second, nanosecond)`, `Label.parse(text)`, `Label.from_count(unix_nanos)` | Make a Label, or return none |
 
-The first four fail with a `Refusal`, whose `reason` is `:malformed`, `:no_such_label`, `:before_table`, `:out_of_range` (outside the years 0 to 9999) or `:unknown_smear`. To sort instants, convert them to one scale and compare their `label`s.
+The first four fail with a `Refusal`, whose `reason` is `:malformed`, `:no_such_label`, `:before_table`, `:out_of_range` (outside the years 0 to 9999) or `:unknown_smear`. To sort instants, convert them to one scale and compare their `label`s. Don't sort or subtract UTC by `label.count()`, which is Unix time, and so counts 23:59:60 as the second after it.
 
 ## Provisional answers
 An Instant, an Elapsed and a Refusal each have `is_provisional`, and print "(provisional)" if it's set. It's set for civil and smeared times from the start of the expiry date on, and stays set on whatever is worked out from them. Uniform times alone never need it. To check an observed label again under a newer table, call `newer.instant(stale.label, stale.scale)`. To renew an answer, work it out again from the observation.

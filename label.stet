@@ -77,6 +77,7 @@ pub fn fraction_text(nanosecond: Int) -> Text {
 pub type Count = i128 where -(1 << 70) <= it <= 1 << 70
 
 // Returns the nanoseconds since 1970-01-01T00:00:00 on a clock whose days all have 86,400 seconds.
+// As in Unix time, a second 60 gets the counts of the second after it, so don't sort UTC by this.
 pub fn Label.count(self) -> Count {
   // Many promises are stated in counts, so this one doesn't rely on the code's constants.
   claim result == @day * 86_400 * 1_000_000_000 + @nanos
@@ -84,7 +85,8 @@ pub fn Label.count(self) -> Count {
   i128(@day) * nanos_per_day + @nanos
 }
 
-// Undoes `count`, as for a Unix time in nanoseconds. Returns none outside the years 0 to 9999.
+// Returns the label for a count, such as a Unix time in nanoseconds, or none outside the years 0 to
+// 9999. It's never a second 60.
 pub fn Label.from_count(count: i128) -> Label? {
   claim (result is not none) == (-719_528 * nanos_per_day <= count < 2_932_897 * nanos_per_day)
   claim if result is some(label) { label.count() == count and not label.is_leap_second() }
