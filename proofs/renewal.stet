@@ -100,6 +100,8 @@ proof fn label_stands(
       reading = Count(was.reading(position))
       clock_stands(older, old_smears, newer, new_smears, name, reading, reading + 1)
       now = newer.clocks[name].ramps
+
+      // On both clocks, the position is from this reading's on, and before the next one's.
       ramp.position_is_first_showing(was, reading, position)
       ramp.position_is_first_showing(was, reading + 1, position)
       ramp.position_is_first_showing(now, reading, position)
