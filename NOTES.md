@@ -1,13 +1,8 @@
 # Notes
 
 ## Open questions about the spec
-- **Is the expiry date itself past the expiry?** Here it is. A table expires at the UTC midnight that begins that date, as the published leap-seconds.list does. Marking a day too many is safer than a day too few.
-- **Does "never reverses" allow a tie?** Here it does, on smeared scales alone. A clock that shows 86,400 seconds while 86,401 pass has to give some neighboring nanoseconds one label.
-- **Is 23:59:60 past the expiry a label that "never existed"?** Nobody knows yet. Unless the table lists it, it's refused, and the refusal is marked provisional.
-- **May a smear's window open more than a day before midnight?** Here it may, and that leaves one hole in rule 5. If a newer table adds such a window, opening sooner than any that the smear had, the older table couldn't have known how far to mark. Unmarked smeared answers just before its expiry can then change, by up to a second. Refusing such windows would close the hole, but would rule out a smear that lasts a week.
-- **Which window did a clock use for a leap second just before the table's start?** Here it's the smear's usual one. If the clock used a longer one, the table has to start early enough to list that leap second and its exception, or the first hours can be off by up to a second.
-- **Is `Label.count` a conversion that has to keep order?** Here it isn't. It's Unix time, so it puts 23:59:60.9 after 00:00:00.1. It could instead return none for a second 60, which would change its type for callers.
-- **What shape is a smear?** The spec doesn't say. Here it's linear.
+- **Is the last Unix second of a day past the expiry ambiguous, if the table lists no leap second for it?** Here it isn't. It's read as 23:59:59, even with `later`, and is marked provisional, since a newer table may find that it was repeated.
+- **Is a stamp in days judged before or after it's rounded?** Here it's after, so one that rounds up to midnight is accepted or refused as that midnight is. A UTC day before the table's start is taken to have 86,400 seconds for that.
 
 ## Rules that must always hold
 1. If I convert between uniform and civil time and back, I get the same nanosecond.
@@ -16,6 +11,18 @@
 4. A label that never existed is refused, and one that did is read and printed as it was.
 5. Any answer that depends on dates past my table's expiry is marked provisional, so a newer table never changes an unmarked answer.
 6. A smeared clock agrees with civil time outside its windows, and never jumps inside one.
+7. A stamp that's written reads back, with the same table, as the same nanosecond with the same mark.
+8. Within one form and scale, a later instant never gets a smaller number, except from `earlier` to `later` within one repeated second. A stamp that could name two instants is never guessed at.
+9. A newer table never changes an unmarked stamp, read or written, within the limit that README.md gives.
+
+## Rules that the owner has settled
+- The expiry date is itself past the expiry. A table expires at the UTC midnight that begins that date, as the published leap-seconds.list does.
+- Rule 2 allows a tie, on smeared scales alone. A clock that shows 86,400 seconds while 86,401 pass has to give some neighboring nanoseconds one label.
+- A 23:59:60 past the expiry is refused unless the table lists it, and the refusal is marked provisional.
+- A smear's window may open more than a day before midnight, which leaves one hole in rules 5 and 9. If a newer table adds such a window, opening sooner than any that the smear had, unmarked smeared answers just before the old expiry can change, by up to a second.
+- A clock is taken to have used its usual window for a leap second just before the table's start. If it used a longer one, the table has to start early enough to list that leap second and its exception, or the first hours can be off by up to a second.
+- `Label.count` isn't a conversion, and needn't keep order. It puts 23:59:60.9 after 00:00:00.1.
+- A smear is linear.
 
 ## Other rules
 - Civil time begins at the table's start. Only whole leap seconds are covered, so a real table starts in 1972 or later.
@@ -31,3 +38,6 @@
 - An instant is checked again by each table that it's given to.
 - Text with neither a scale nor a zone is refused, and so is a fraction finer than a nanosecond. A zone is taken off as it's read, and isn't printed.
 - A date or time that no table could accept, such as February 30 or a second 60 that isn't at 23:59 once its zone is off, is refused as malformed.
+- A stamp's words are case-sensitive. Its numbers may have leading zeros, and `-0` is 0 wherever a minus is allowed.
+- A stamp that's outside the years 0 to 9999 is out of range even if its smear is unknown. A week's seconds from 604,800 up are malformed, however many digits they have.
+- A refusal as out of range is marked if a leap second past the expiry could bring the stamp into range. That only happens to UTC days that are half a nanosecond short of the year 10000.
