@@ -40,6 +40,8 @@ demo/main.stet is a longer program, which has every leap second from 1972 to 201
 
 A `Leap` has the date that ends with the leap second, and `adjustment: :removed` if it's a negative one. A `Window` has the seconds before and after that midnight, as the smeared clock shows them. If a clock used another window for one leap second, put that in its Smear's `exceptions`.
 
+A smeared scale begins once its usual window would have closed for a leap second just before the table's start. If the clock used a longer window for such a leap second, its first hours can be off by up to a second, with no mark. To avoid that, start the table early enough to list that leap second and its exception.
+
 ## Calls
 | Call | What it does |
 |-|-|
