@@ -33,6 +33,9 @@ pub type Day = Int where -719_528 <= it <= 2_932_897
 // TAI minus UTC, in seconds. It starts as an i32, and changes by at most one each day.
 pub type Offset = Int where -(1 << 32) <= it <= 1 << 32
 
+// The seconds in a day.
+pub type DayLength = Int where 86_399 <= it <= 86_401
+
 // A run of days with one offset. It lasts until the next era begins.
 pub data Era { first_day: Day, offset: Offset }
 
@@ -153,6 +156,13 @@ pub fn Calendar.has_leap_on(self, date: Date) -> Bool {
 
   day = date.day_number()
   day >= @first_day() and @offset_on(day + 1) != @offset_on(day)
+}
+
+// A day before the start is taken to have no leap second.
+pub fn Calendar.seconds_in(self, day: DayNumber) -> DayLength {
+  claim result == 86_400 + @step_on(day)
+
+  if day < @first_day() { seconds_per_day } else { @midnight(day + 1) - @midnight(day) }
 }
 
 // Returns TAI minus UTC during a day, which doesn't yet count a leap second at that day's end.

@@ -46,8 +46,9 @@ Instant is Shown {
   fn text(self) -> Text { "{@label} {@scale}{mark(@is_provisional)}" }
 }
 
-// Reads an instant as it's printed, or an RFC 3339 time such as 2016-12-31T23:59:60Z, which is in
-// UTC unless a scale follows it. Fails if its scale never showed that label.
+// Reads an instant or a Stamp as it's printed, or an RFC 3339 time such as 2016-12-31T23:59:60Z,
+// which is in UTC unless a scale follows it. Fails if its scale never showed that label, or showed
+// that stamp twice and the text doesn't say which.
 pub fn LeapTable.parse(self, text: Str) -> Instant fails Refusal {
   // Whatever label and scale are read, they're checked and marked as `instant` would.
   spec has_mark = text.ends_with(" (provisional)")
@@ -58,9 +59,15 @@ pub fn LeapTable.parse(self, text: Str) -> Instant fails Refusal {
   claim if fails refusal and has_mark { refusal.is_provisional or refusal.reason == :malformed }
 
   (parsed, scale) = parse_tagged(text.trim_suffix(provisional_mark))
-    else fail Refusal { reason: :malformed }
+    else return @read_stamp(Stamp.parse(text) else fail Refusal { reason: :malformed })
   is_marked = text.ends_with(provisional_mark)
   label = parsed.label() else fail Refusal { reason: :out_of_range, is_provisional: is_marked }
+  @marked_instant(label, scale, is_marked)
+}
+
+// Passes a text's mark on to its instant, or to the refusal.
+fn LeapTable.marked_instant(self, label: Label, take scale: Scale, is_marked: Bool) -> Instant
+    fails Refusal {
   var instant = @instant(label, scale) catch e { fail e.marked_if(is_marked) }
   if is_marked { instant.is_provisional = true }
   instant
@@ -94,7 +101,13 @@ Elapsed is Shown {
   }
 }
 
-pub type Reason = malformed | no_such_label | before_table | out_of_range | unknown_smear
+pub type Reason =
+  | malformed
+  | no_such_label
+  | before_table
+  | out_of_range
+  | unknown_smear
+  | ambiguous
 
 // Why a table gave no answer. If it's provisional, a newer table might give one.
 pub data Refusal { reason: Reason, is_provisional: Bool = false }
@@ -111,6 +124,7 @@ Refusal is Shown {
       :before_table => "the time is earlier than the leap second table covers"
       :out_of_range => "the time is outside the years 0 to 9999"
       :unknown_smear => "the leap second table has no smear of that name"
+      :ambiguous => "that Unix second was repeated, so it needs earlier or later after its scale"
     }
 
     "{words}{mark(@is_provisional)}"

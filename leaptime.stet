@@ -5,13 +5,14 @@
 
 pub module
 
-part instant, promises, proofs/positions, proofs/renewal
+part instant, stamp, stamp_text, promises, proofs/positions, proofs/renewal
 
 must not panic
 
-import time { Date }
-import ./civil { Calendar }
-import ./label as labels { Parsed, nanos_per_second }
+import time { Date, DayNumber }
+import ./civil { Calendar, DayLength }
+import ./fixed_point { Parts }
+import ./label as labels { Parsed, nanos_per_day, nanos_per_second, seconds_per_day }
 import ./ramp
 import ./smear as smearing { Clock }
 

@@ -1,0 +1,134 @@
+import leaptime { Leap, LeapTable, Reason, Refusal, Smear, StampForm, noon_to_noon }
+import ./history { date }
+
+// The first leap second is real, the second is made up, and the last is a guess.
+fn sample_table() -> LeapTable {
+  leaps = [
+    Leap { date: date("2016-12-31") },
+    Leap { date: date("2020-06-30"), adjustment: :removed },
+    Leap { date: date("2026-12-31") },
+  ]
+
+  smear = Smear { name: "cloud", window: noon_to_noon }
+  LeapTable.new(date("2015-07-01"), 36, leaps, expires: date("2026-06-28"), smears: [smear])
+}
+
+fn read_as(text: Str) -> Text { "{sample_table().parse(text)}" }
+
+fn written(text: Str, form: StampForm) -> Text {
+  leaps = sample_table()
+  "{leaps.stamp(leaps.parse(text), form)}"
+}
+
+// Returns the reason, and whether it's marked.
+fn refusal(text: Str) -> (Reason, Bool)? {
+  leaps = sample_table()
+  _ = leaps.parse(text) catch e { return (e.reason, e.is_provisional) }
+  none
+}
+
+fn check_both_ways(form: StampForm, pairs: [(Str, Str)]) {
+  for (stamp, instant) in pairs {
+    expect read_as(stamp) == instant
+    expect written(instant, form) == stamp
+  }
+}
+
+test "Unix stamps are read and written" {
+  check_both_ways(:unix, [
+    ("unix 1483228798.999999999 UTC", "2016-12-31T23:59:58.999999999 UTC"),
+    ("unix 1483228799 UTC earlier", "2016-12-31T23:59:59 UTC"),
+    ("unix 1483228799.5 UTC earlier", "2016-12-31T23:59:59.5 UTC"),
+    ("unix 1483228799.5 UTC later", "2016-12-31T23:59:60.5 UTC"),
+    ("unix 1483228799.999999999 UTC later", "2016-12-31T23:59:60.999999999 UTC"),
+    ("unix 1483228800 UTC", "2017-01-01T00:00:00 UTC"),
+    ("unix 1483228799.5 smeared:cloud", "2016-12-31T23:59:59.5 smeared:cloud"),
+    ("unix 1483228800 smeared:cloud", "2017-01-01T00:00:00 smeared:cloud"),
+    ("unix 1593561598.5 UTC", "2020-06-30T23:59:58.5 UTC"),
+    ("unix 1593561599 smeared:cloud", "2020-06-30T23:59:59 smeared:cloud"),
+    ("unix 1798761599 UTC later (provisional)", "2026-12-31T23:59:60 UTC (provisional)"),
+    ("unix 0 TAI (provisional)", "1970-01-01T00:00:00 TAI (provisional)"),
+    ("unix -0.25 TAI", "1969-12-31T23:59:59.75 TAI"),
+    ("unix -62167219200 GPS", "0000-01-01T00:00:00 GPS"),
+    ("unix 253402300799.999999999 TT", "9999-12-31T23:59:59.999999999 TT"),
+  ])
+}
+
+test read_as {
+  "unix 1483228800 UTC later"           => "2017-01-01T00:00:00 UTC"
+  "unix 1483228800 UTC earlier"         => "2017-01-01T00:00:00 UTC"
+  "unix 1483228799 TAI later"           => "2016-12-31T23:59:59 TAI"
+  "unix 1483228799 smeared:cloud later" => "2016-12-31T23:59:59 smeared:cloud"
+  "unix 1798761599 UTC later"           => "2026-12-31T23:59:60 UTC (provisional)"
+  "unix 1814399999 UTC later"           => "2027-06-30T23:59:59 UTC (provisional)"
+  "unix -00.0000000000 TAI"             => "1970-01-01T00:00:00 TAI"
+}
+
+test refusal {
+  "unix 1483228799.5 UTC"               => (:ambiguous, false)
+  "unix 1483228799.5 UTC (provisional)" => (:ambiguous, true)
+  "unix 1798761599 UTC"                 => (:ambiguous, true)
+  "unix 1593561599 UTC"                 => (:no_such_label, false)
+  "unix 1593561599 UTC later"           => (:no_such_label, false)
+  "unix 0 UTC"                          => (:before_table, false)
+  "unix 0 UTC (provisional)"            => (:before_table, true)
+  "unix 1435708799 UTC later"           => (:before_table, false)
+  "unix 1483228800000 UTC"              => (:out_of_range, false)
+  "unix 1483228800000 smeared:nope"     => (:out_of_range, false)
+  "unix 253402300800 TT (provisional)"  => (:out_of_range, true)
+  "unix -62167219200.000000001 TT"      => (:out_of_range, false)
+  "unix 1483228800 smeared:nope"        => (:unknown_smear, false)
+}
+
+test "a stamp is out of range however many digits it has" {
+  number = each("", "-") + "9".repeat(each(17, 19, 39, 50, 10_000))
+  expect refusal("unix {number} UTC") == (:out_of_range, false)
+}
+
+test "text that isn't quite a stamp is malformed" {
+  text = each(
+    "unix",
+    "unix UTC",
+    "unix 1483228800",
+    "unix 1483228800 later",
+    "unix 1e9 UTC",
+    "unix +1 TAI",
+    "unix 1.0000000001 TAI",
+    "unix 1 2 TAI",
+    "Unix 1 TAI",
+    " unix 1 TAI",
+    "unix  1 TAI",
+    "unix 1  TAI",
+    "unix 1 TAI ",
+    "unix 1 TAI Later",
+    "unix 1 later TAI",
+    "unix 1 TAI earlier later",
+    "unix 1 TAI (provisional) later",
+    "unix 1 TAI (provisional) (provisional)",
+    "unix 1483228800Z",
+    "2016-12-31T23:59:59 UTC later",
+  )
+
+  expect refusal(text) == (:malformed, false)
+}
+
+test "an ambiguous stamp's refusal says how to choose" {
+  expect "{Refusal { reason: :ambiguous }}"
+    == "that Unix second was repeated, so it needs earlier or later after its scale"
+}
+
+test "writing checks another table's instant as converting does" {
+  leaps = sample_table()
+  older = LeapTable.new(date("2016-01-01"), 36, [], expires: date("2016-06-28"))
+  form = each(StampForm.all)
+  expect older.stamp(leaps.parse("2016-07-01T00:00:00Z"), form).is_provisional
+  expect not older.stamp(leaps.parse("2016-06-27T00:00:00Z"), form).is_provisional
+
+  instant = leaps.parse(
+    each("2016-12-31T23:59:60Z", "2015-07-01T00:00:00Z", "2016-02-01T00:00:00 smeared:cloud")
+  )
+
+  expect (older.convert(instant, :gps) fails expected)
+    and (older.stamp(instant, form) fails found)
+    and found == expected
+}
