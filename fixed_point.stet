@@ -1,10 +1,11 @@
-// A stamp's decimal number of seconds or days, held exactly as a count of the unit's smallest part.
+// A stamp's decimal number, held exactly as a count of its unit's smallest part.
 //
 // Labels have their own code for a fraction, which fits in an Int and so is faster.
 
 pub table Unit | decimals: Int | parts: i128 {
   second       | 9             | 1_000_000_000
   day          | 20            | 100_000_000_000_000_000_000
+  week         | 0             | 1
 }
 
 // This has room for 2^56 days, which is the most that's read.
@@ -14,6 +15,8 @@ pub type Parts = i128 where -(1 << 124) <= it <= 1 << 124
 // A whole part of more than 2^56 is read as 2^56. That's two billion years even in seconds, so it's
 // refused just as its true value would be, and not as malformed.
 pub fn parse(written: Str, unit: Unit) -> Parts? {
+  claim if result is some(parts) { parts.abs() <= (1 << 56) * unit.parts + (1 << 100) }
+
   (whole, decimals) = written.trim_prefix("-").bytes.cut('.')
   fraction = if decimals is some(digits) { try parse_fraction(digits, unit) } else { 0 }
   size = i128(try whole.parse_size_clamped()) * unit.parts + fraction

@@ -38,8 +38,10 @@ test "text that isn't a plain decimal number is refused" {
   expect parse(written, each(Unit.all)) is none
 }
 
-test "a number reads back from its text" (whole: i32, fraction: u64, unit: Unit) {
-  parts = i128(whole) * unit.parts + fraction
+type Whole = Int where -(1 << 56) <= it <= 1 << 56
+
+test "a number reads back from its text" (whole: Whole, fraction: i128, unit: Unit) {
+  parts = i128(whole) * unit.parts + fraction.floor_mod(unit.parts)
   expect parse(text(parts, unit), unit) == parts
 }
 

@@ -3,9 +3,17 @@
 part of leaptime
 
 // `unix` is seconds since 1970-01-01T00:00:00, with 86,400 to every day.
-pub type StampForm = unix
+// `week` is whole weeks since 1980-01-06T00:00:00 GPS, and then seconds.
+pub type StampForm = unix | week
 
-// An instant as a number in some form. Print it to get its text.
+// Returns the number that a form gives to 1970-01-01T00:00:00.
+table number_in_1970(form: StampForm) -> Parts {
+  :unix => 0
+  :week => -315_964_800 * nanos_per_second
+}
+
+// An instant as a number in some form. Print it to get its text. Weeks and their seconds are held
+// as one number of seconds.
 pub type Stamp {
   form: StampForm,
   number: Parts,
@@ -19,15 +27,18 @@ Stamp is Equal
 // On UTC, a leap day's last Unix second shows twice: for 23:59:59, and then for 23:59:60.
 type Showing = earlier | later
 
-// Returns an instant's stamp, on its own scale. It's marked or refused as `convert` would be.
+// Returns an instant's stamp, which is on GPS in the week form, and otherwise on the instant's own
+// scale. It's marked or refused as converting to that scale would be.
 pub fn LeapTable.stamp(self, instant: Instant, form: StampForm) -> Stamp fails Refusal {
-  Instant { label, scale, is_provisional } = @convert(instant, instant.scale)
+  Instant { label, scale, is_provisional } =
+    @convert(instant, if form == :week { :gps } else { instant.scale })
   showing = @showing_of(label, scale)
-  Stamp { form, number: unix_nanos(label), scale, showing, is_provisional }
+  Stamp { form, number: number_in_1970(form) + unix_nanos(label), scale, showing, is_provisional }
 }
 
 fn LeapTable.read_stamp(self, stamp: Stamp) -> Instant fails Refusal {
-  label = @label_of_seconds(stamp.number, stamp.scale, stamp.showing) catch e {
+  since_1970 = stamp.number - number_in_1970(stamp.form)
+  label = @label_of_seconds(since_1970, stamp.scale, stamp.showing) catch e {
     fail e.marked_if(stamp.is_provisional)
   }
 

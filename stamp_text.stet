@@ -1,10 +1,17 @@
 part of leaptime
 
+const nanos_per_week = 7 * nanos_per_day
+
 // Prints as "unix 1483228799.5 UTC later".
 Stamp is Shown {
   fn text(self) -> Text {
+    digits = match @form {
+      :unix => fixed_point.text(@number, :second)
+      :week => week_text(@number)
+    }
+
     choice = if @showing is some(showing) { " {showing.name}" } else { "" }
-    "{@form.name} {fixed_point.text(@number, :second)} {@scale}{choice}{mark(@is_provisional)}"
+    "{@form.name} {digits} {@scale}{choice}{mark(@is_provisional)}"
   }
 }
 
@@ -15,7 +22,13 @@ fn Stamp.parse(text: Str) -> Stamp? {
   (tagged, showing) = cut_showing(try rest)
   (digits, scale_name) = tagged.cut_last(' ')
   scale = try Scale.parse(try scale_name)
-  number = try fixed_point.parse(digits, :second)
+  if showing is not none and form != :unix { return none }
+  if form == :week and scale != :gps { return none }
+  number = try match form {
+    :unix => fixed_point.parse(digits, :second)
+    :week => parse_week(digits)
+  }
+
   Stamp { form, number, scale, showing, is_provisional: text.ends_with(provisional_mark) }
 }
 
@@ -26,4 +39,19 @@ fn cut_showing(text: Str) -> (Str, Showing?) {
   }
 
   (text, none)
+}
+
+// Prints as "1930 17.5". Before week 0, the seconds still count up from the week's start.
+fn week_text(nanos: Parts) -> Text {
+  "{nanos.floor_div(nanos_per_week)} {fixed_point.text(nanos.floor_mod(nanos_per_week), :second)}"
+}
+
+// Undoes `week_text`.
+fn parse_week(text: Str) -> Parts? {
+  (week_digits, rest) = text.cut(' ')
+  second_digits = try rest
+  if week_digits.has('.') or second_digits.has('-') { return none }
+  weeks = try fixed_point.parse(week_digits, :week)
+  nanos = try fixed_point.parse(second_digits, :second)
+  if nanos < nanos_per_week { weeks * nanos_per_week + nanos } else { none }
 }

@@ -54,6 +54,32 @@ test "Unix stamps are read and written" {
   ])
 }
 
+test "GPS weeks are read and written" {
+  check_both_ways(:week, [
+    ("week 0 0 GPS", "1980-01-06T00:00:00 GPS"),
+    ("week -1 604799 GPS", "1980-01-05T23:59:59 GPS"),
+    ("week 1024 0.000000001 GPS", "1999-08-22T00:00:00.000000001 GPS"),
+    ("week 1929 604799.999999999 GPS", "2016-12-31T23:59:59.999999999 GPS"),
+    ("week 2451 432017 GPS (provisional)", "2027-01-01T00:00:17 GPS (provisional)"),
+  ])
+}
+
+test "the week form converts to GPS first" {
+  expect written("unix 1483228800 smeared:cloud", :week) == "week 1930 17.5 GPS"
+  expect written("unix 1483228799.5 UTC later", :week) == "week 1930 17.5 GPS"
+  expect written("unix 1798761599 UTC later", :week) == "week 2451 432017 GPS (provisional)"
+  expect written("0000-01-01T00:00:18 TAI", :week) fails Refusal {
+    reason: :out_of_range,
+    is_provisional: false,
+  }
+}
+
+test "time is measured between stamps of different forms" {
+  leaps = sample_table()
+  (from, to) = (leaps.parse("unix 1483228799.5 UTC earlier"), leaps.parse("week 1930 17.5 GPS"))
+  expect "{leaps.elapsed(from, to)}" == "1 s"
+}
+
 test read_as {
   "unix 1483228800 UTC later"           => "2017-01-01T00:00:00 UTC"
   "unix 1483228800 UTC earlier"         => "2017-01-01T00:00:00 UTC"
@@ -82,7 +108,7 @@ test refusal {
 
 test "a stamp is out of range however many digits it has" {
   number = each("", "-") + "9".repeat(each(17, 19, 39, 50, 10_000))
-  expect refusal("unix {number} UTC") == (:out_of_range, false)
+  expect refusal(each("unix {number} UTC", "week {number} 0 GPS")) == (:out_of_range, false)
 }
 
 test "text that isn't quite a stamp is malformed" {
@@ -107,6 +133,17 @@ test "text that isn't quite a stamp is malformed" {
     "unix 1 TAI (provisional) (provisional)",
     "unix 1483228800Z",
     "2016-12-31T23:59:59 UTC later",
+    "week 1930 604800 GPS",
+    "week 1930 {"9".repeat(50)} GPS",
+    "week 1930 0 UTC",
+    "week 1930 0 smeared:nope",
+    "week 1930 GPS",
+    "week 1930  0 GPS",
+    "week 1930 0 0 GPS",
+    "week 1930.0 0 GPS",
+    "week 1930 -0 GPS",
+    "week 1930 0.0000000001 GPS",
+    "week 1930 0 GPS earlier",
   )
 
   expect refusal(text) == (:malformed, false)
