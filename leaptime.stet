@@ -11,7 +11,7 @@ must not panic
 
 import time { Date, DayNumber }
 import ./civil { Calendar, DayLength }
-import ./fixed_point { Parts }
+import ./fixed_point { Parts, Unit }
 import ./label as labels { Parsed, nanos_per_day, nanos_per_second, seconds_per_day }
 import ./ramp
 import ./smear as smearing { Clock }

@@ -8,6 +8,7 @@ Stamp is Shown {
     digits = match @form {
       :unix => fixed_point.text(@number, :second)
       :week => week_text(@number)
+      :mjd | :jd => fixed_point.text(@number, :day)
     }
 
     choice = if @showing is some(showing) { " {showing.name}" } else { "" }
@@ -27,6 +28,7 @@ fn Stamp.parse(text: Str) -> Stamp? {
   number = try match form {
     :unix => fixed_point.parse(digits, :second)
     :week => parse_week(digits)
+    :mjd | :jd => fixed_point.parse(digits, :day)
   }
 
   Stamp { form, number, scale, showing, is_provisional: text.ends_with(provisional_mark) }

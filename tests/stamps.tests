@@ -80,6 +80,59 @@ test "time is measured between stamps of different forms" {
   expect "{leaps.elapsed(from, to)}" == "1 s"
 }
 
+test "modified Julian dates are read and written" {
+  check_both_ways(:mjd, [
+    ("mjd 57753.75 UTC", "2016-12-31T18:00:00.75 UTC"),
+    ("mjd 57753.75 TAI", "2016-12-31T18:00:00 TAI"),
+    ("mjd 57753.75 smeared:cloud", "2016-12-31T18:00:00 smeared:cloud"),
+    ("mjd 57753.99998842605988 UTC", "2016-12-31T23:59:60 UTC"),
+    ("mjd 57753.99999999999999 UTC", "2016-12-31T23:59:60.999999999 UTC"),
+    ("mjd 59030.5 UTC", "2020-06-30T11:59:59.5 UTC"),
+    ("mjd 59030.99999999999999 UTC", "2020-06-30T23:59:58.999999999 UTC"),
+    ("mjd 61218.99999999999999 UTC", "2026-06-27T23:59:59.999999999 UTC"),
+    ("mjd 61405.5 UTC (provisional)", "2026-12-31T12:00:00.5 UTC (provisional)"),
+    ("mjd 51544.00000000000063 TT", "2000-01-01T00:00:00.000000054 TT"),
+    ("mjd -0.25 TT", "1858-11-16T18:00:00 TT"),
+    ("mjd -0.99999999999937 TT", "1858-11-16T00:00:00.000000054 TT"),
+    ("mjd -678941 TT", "0000-01-01T00:00:00 TT"),
+    ("mjd 2973483.99999999999999 TT", "9999-12-31T23:59:59.999999999 TT"),
+  ])
+}
+
+test "Julian dates are read and written" {
+  check_both_ways(:jd, [
+    ("jd 2457754.25 UTC", "2016-12-31T18:00:00.75 UTC"),
+    ("jd 2457754.49998842605988 UTC", "2016-12-31T23:59:60 UTC"),
+    ("jd 2457754.5 UTC", "2017-01-01T00:00:00 UTC"),
+    ("jd 2451545 TT", "2000-01-01T12:00:00 TT"),
+  ])
+}
+
+test "days are read to the nearest nanosecond, a half going later" {
+  for (stamp, instant) in [
+    ("mjd 51544.00000000000046875 TT", "2000-01-01T00:00:00.000000041 TT"),
+    ("mjd 51544.00000000000046874999 TT", "2000-01-01T00:00:00.00000004 TT"),
+    ("mjd -0.99999999999953125 TT", "1858-11-16T00:00:00.000000041 TT"),
+    ("mjd 57753.99999999999999999 UTC", "2017-01-01T00:00:00 UTC"),
+    ("mjd 59030.99999999999999999 UTC", "2020-07-01T00:00:00 UTC"),
+    ("mjd 61218.99999999999999999 UTC", "2026-06-28T00:00:00 UTC (provisional)"),
+    ("mjd 57203.99999999999999999 UTC", "2015-07-01T00:00:00 UTC"),
+    ("mjd -678941.00000000000000001 TT", "0000-01-01T00:00:00 TT"),
+  ] {
+    expect read_as(stamp) == instant
+  }
+}
+
+test "a refusal is marked if a leap second at the end of 9999 would undo it" {
+  text = "mjd 2973483.999999999999994213 UTC"
+  expect refusal(text) == (:out_of_range, true)
+  expect refusal(text.replace("UTC", each("TT", "smeared:cloud"))) == (:out_of_range, false)
+
+  last = date("9999-12-31")
+  newer = LeapTable.new(date("2015-07-01"), 36, [Leap { date: last }], expires: last)
+  expect "{newer.parse(text)}" == "9999-12-31T23:59:60.999999999 UTC (provisional)"
+}
+
 test read_as {
   "unix 1483228800 UTC later"           => "2017-01-01T00:00:00 UTC"
   "unix 1483228800 UTC earlier"         => "2017-01-01T00:00:00 UTC"
@@ -91,6 +144,11 @@ test read_as {
 }
 
 test refusal {
+  "mjd 57203.99999999999999 UTC"        => (:before_table, false)
+  "mjd 57753.5 smeared:nope"            => (:unknown_smear, false)
+  "mjd 2973483.99999999999999999 UTC"   => (:out_of_range, false)
+  "mjd -678941.00000000000001 TT"       => (:out_of_range, false)
+  "jd 0 TT (provisional)"               => (:out_of_range, true)
   "unix 1483228799.5 UTC"               => (:ambiguous, false)
   "unix 1483228799.5 UTC (provisional)" => (:ambiguous, true)
   "unix 1798761599 UTC"                 => (:ambiguous, true)
@@ -108,7 +166,8 @@ test refusal {
 
 test "a stamp is out of range however many digits it has" {
   number = each("", "-") + "9".repeat(each(17, 19, 39, 50, 10_000))
-  expect refusal(each("unix {number} UTC", "week {number} 0 GPS")) == (:out_of_range, false)
+  text = each("unix {number} UTC", "week {number} 0 GPS", "mjd {number} UTC", "jd {number}.5 TT")
+  expect refusal(text) == (:out_of_range, false)
 }
 
 test "text that isn't quite a stamp is malformed" {
@@ -144,6 +203,12 @@ test "text that isn't quite a stamp is malformed" {
     "week 1930 -0 GPS",
     "week 1930 0.0000000001 GPS",
     "week 1930 0 GPS earlier",
+    "mjd 57753.5",
+    "mjd 57753. UTC",
+    "mjd 57753.5 UTC later",
+    "mjd 57753.000000000000000000001 UTC",
+    "mjd {"9".repeat(50)} UTC later",
+    "jd 2451545 TT earlier",
   )
 
   expect refusal(text) == (:malformed, false)
