@@ -1,7 +1,7 @@
 // Uses the largest table that there can be, which has a leap second on every day of the years 0 to
 // 9999, and a smear whose windows all touch.
 
-import leaptime { Label, Leap, LeapTable, Smear }
+import leaptime { Label, Leap, LeapTable, Smear, StampForm }
 import time { Date }
 
 const first_day = -719_528
@@ -27,5 +27,16 @@ fn main() {
     check(leaps.convert(leaps.convert(leap, :tai), :utc) == leap, "a round trip is exact")
     smeared = leaps.convert(leap, :smeared("noon"))
     check(smeared.label == Label { day: day + 1, nanos: 0 }, "a smear is half done at midnight")
+    for form in StampForm.all {
+      read_back = leaps.parse("{leaps.stamp(leap, form)}")
+      check(leaps.convert(read_back, :utc) == leap, "a stamp reads back")
+    }
   }
+
+  // Nothing limits how many digits a stamp has.
+  (zeros, nines) = ("0".repeat(50_000_000), "9".repeat(50_000_000))
+  padded = leaps.parse("mjd {zeros}57753.75{zeros} UTC")
+  check("{padded}" == "2016-12-31T18:00:00.75 UTC", "zeros at either end change nothing")
+  answer = "{leaps.parse("unix {nines} UTC")}" catch e { e.reason.name }
+  check(answer == "out_of_range", "a huge number is out of range")
 }

@@ -1,6 +1,6 @@
 // Compares the package with a slow model, on made-up tables that start on 1970-01-01.
 
-import leaptime { Instant, Label, Leap, LeapTable, Scale, Smear, Window }
+import leaptime { Instant, Label, Leap, LeapTable, Scale, Smear, StampForm, Window }
 import time { Date }
 
 const second = 1_000_000_000
@@ -248,6 +248,153 @@ test "a table marks a newer one's instants by its own expiry" (
       expect older.convert(instant, :tai).is_provisional == is_unsure
       expect older.elapsed(instant, firm).is_provisional == is_unsure
       expect older.elapsed(firm, instant).is_provisional == is_unsure
+    }
+  }
+}
+
+// Prints `units` with a point before its last `decimals` digits, and drops needless zeros.
+fn decimal_text(units: i128, decimals: Int) -> Text {
+  digits = units.abs().text().pad_start(decimals + 1, '0')
+  point = digits.size - decimals
+  number = "{digits[..point]}.{digits[point..]}".trim_end_chars("0").trim_suffix(".")
+  if units < 0 { "-{number}" } else { number }
+}
+
+fn World.length_on(self, index: Int, scale: Scale) -> Int {
+  if scale == :utc and index >= 0 { @day_length(index) } else { day }
+}
+
+// Returns the labels that a scale showed at one Unix time, in order.
+fn World.labels_at(self, unix: Int, scale: Scale) -> List<Label> {
+  (index, nanos) = (unix.floor_div(day), unix.floor_mod(day))
+  candidates = [nanos, nanos + second].filter(n => n == nanos or n >= day)
+  candidates.map(n => Label { day: index, nanos: n }).filter(l => @tai(l, scale) is not none)
+}
+
+fn unix_time(label: Label) -> Int {
+  label.day * day + label.nanos - if label.nanos >= day { second } else { 0 }
+}
+
+// Returns the stamp for an instant that's already on the form's scale.
+fn World.stamp(self, instant: Instant, form: StampForm) -> Text {
+  Instant { label, scale, is_provisional } = instant
+  length = @length_on(label.day, scale)
+  share = i128(label.nanos).mul_div(10.pow(14), length, :half_up) else panic("it fits")
+  mjd = i128(label.day + 40_587) * 10.pow(14) + share
+  since_1980 = unix_time(label) - date_of_week_zero.day_number() * day
+  number = match form {
+    :unix => decimal_text(unix_time(label), 9)
+    :week => "{since_1980.floor_div(7 * day)} {decimal_text(since_1980.floor_mod(7 * day), 9)}"
+    :mjd => decimal_text(mjd, 14)
+    :jd => decimal_text(mjd + i128(24_000_005) * 10.pow(13), 14)
+  }
+
+  choice = if form == :unix and @labels_at(unix_time(label), scale) is [first, _] {
+    if label == first { " earlier" } else { " later" }
+  } else {
+    ""
+  }
+
+  "{form.name} {number} {scale}{choice}{if is_provisional { " (provisional)" } else { "" }}"
+}
+
+const date_of_week_zero = Date { year: 1980, month: 1, day: 6 }
+
+test "written stamps agree with the model, and read back" (world: World, probe: Probe) {
+  leaps = world.build() else return
+  for label in probe.labels(world) {
+    for scale in scales {
+      start = leaps.instant(label, scale) catch _ { continue }
+      for form in StampForm.all {
+        instant = if form == :week { leaps.convert(start, :gps) } else { start }
+        text = "{leaps.stamp(start, form)}"
+        expect text == world.stamp(instant, form)
+        expect leaps.parse(text) == instant
+      }
+    }
+  }
+}
+
+fn reading(leaps: LeapTable, text: Str) -> Text {
+  "{leaps.parse(text)}" catch e { "{e}" }
+}
+
+test "Unix stamps are read as the model says" (world: World, probe: Probe) {
+  leaps = world.build() else return
+  for unix in probe.labels(world).map(unix_time) {
+    for scale in scales {
+      text = "unix {decimal_text(unix, 9)} {scale}"
+      if world.labels_at(unix, scale) is [first, last] {
+        expect (leaps.parse(text) fails refusal)
+          and refusal.reason == :ambiguous
+          and refusal.is_provisional == (first.day >= world.expires)
+        expect leaps.parse("{text} earlier") == leaps.instant(first, scale)
+        expect leaps.parse("{text} later") == leaps.instant(last, scale)
+      } else {
+        label = Label { day: unix.floor_div(day), nanos: unix.floor_mod(day) }
+        for choice in ["", " earlier", " later"] {
+          expect reading(leaps, text + choice) == reading(leaps, "{label} {scale}")
+        }
+      }
+    }
+  }
+}
+
+// A day's fraction in 20 decimals, which is likely to be within nanoseconds of its start or end.
+type Share = after_start(u32) | before_end(u32) | anywhere(i128)
+
+const whole_day: i128 = 100_000_000_000_000_000_000
+
+fn Share.parts(self) -> i128 {
+  match self {
+    :after_start(n) => n % 3_000_000
+    :before_end(n) => whole_day - 1 - n % 3_000_000
+    :anywhere(n) => n.floor_mod(whole_day)
+  }
+}
+
+fn Share.mjd(self, index: Int) -> i128 { (index + 40_587) * whole_day + @parts() }
+
+test "stamps in days are read as the model says" (world: World, share: Share) {
+  leaps = world.build() else return
+  for index in -2..=7 {
+    for scale in scales {
+      length = world.length_on(index, scale)
+      nanos = Int(share.parts().mul_div(length, whole_day, :half_up) else panic("it fits"))
+      label = Label { day: index + nanos / length, nanos: nanos % length }
+      expected = reading(leaps, "{label} {scale}")
+      jd = share.mjd(index) + 24_000_005 * whole_day / 10
+      expect reading(leaps, "mjd {decimal_text(share.mjd(index), 20)} {scale}") == expected
+      expect reading(leaps, "jd {decimal_text(jd, 20)} {scale}") == expected
+    }
+  }
+}
+
+fn writing(leaps: LeapTable, instant: Instant, form: StampForm) -> Text {
+  "{leaps.stamp(instant, form)}" catch e { "{e}" }
+}
+
+test "later leap seconds change no unmarked stamp, read or written" (
+  world: World,
+  probe: Probe,
+  share: Share,
+  news: DayEnds,
+) {
+  older = world.build() else return
+  newer = world.renewed(news).build() else return
+  for label in probe.labels(world) {
+    for scale in scales {
+      unix = "unix {decimal_text(unix_time(label), 9)} {scale}"
+      for text in [unix, "{unix} later", "mjd {decimal_text(share.mjd(label.day), 20)} {scale}"] {
+        answer = reading(older, text)
+        expect answer.ends_with("(provisional)") or reading(newer, text) == answer
+      }
+
+      instant = older.instant(label, scale) catch _ { continue }
+      for form in StampForm.all {
+        answer = writing(older, instant, form)
+        expect answer.ends_with("(provisional)") or writing(newer, instant, form) == answer
+      }
     }
   }
 }

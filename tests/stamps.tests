@@ -1,4 +1,4 @@
-import leaptime { Leap, LeapTable, Reason, Refusal, Smear, StampForm, noon_to_noon }
+import leaptime { Label, Leap, LeapTable, Reason, Refusal, Scale, Smear, StampForm, noon_to_noon }
 import ./history { date }
 
 // The first leap second is real, the second is made up, and the last is a guess.
@@ -217,6 +217,24 @@ test "text that isn't quite a stamp is malformed" {
 test "an ambiguous stamp's refusal says how to choose" {
   expect "{Refusal { reason: :ambiguous }}"
     == "that Unix second was repeated, so it needs earlier or later after its scale"
+}
+
+test "a stamp from any year reads back, with its mark" (
+  label: Label,
+  form: StampForm,
+  is_marked: Bool,
+) {
+  leaps = sample_table()
+  mark = if is_marked { " (provisional)" } else { "" }
+  for scale in [Scale.tai, :gps, :tt, :utc, :smeared("cloud")] {
+    start = leaps.parse("{label} {scale}{mark}") catch _ { continue }
+    instant = leaps.convert(start, if form == :week { :gps } else { scale }) catch e {
+      expect (leaps.stamp(start, form) fails found) and found == e
+      continue
+    }
+
+    expect leaps.parse("{leaps.stamp(start, form)}") == instant
+  }
 }
 
 test "writing checks another table's instant as converting does" {
