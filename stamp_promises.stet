@@ -4,8 +4,8 @@
 part of leaptime
 
 // The seconds in a day on a scale, going by the caller's leap seconds.
-pub spec fn LeapTable.true_length(self, day: DayNumber, scale: Scale) -> Int {
-  86_400 + if scale == :utc { @calendar.step_on(day) } else { 0 }
+pub spec fn LeapTable.true_length(self, day: Int, scale: Scale) -> Int {
+  86_400 + if scale == :utc and -719_528 <= day <= 2_932_896 { @calendar.step_on(day) } else { 0 }
 }
 
 // A stamp in days, as 10^-20 days since 1970.
@@ -74,4 +74,86 @@ pub proof fn stamps_follow_time(leaps: LeapTable, a: Instant, b: Instant, form: 
   }
 
   if a.scale == b.scale and b.label < a.label { positions_rise(leaps, a.scale, b.label, a.label) }
+}
+
+// Reading the stamp gives what `instant` does for this label, with the stamp's mark passed on. It's
+// out of range if the day is outside the years 0 to 9999.
+pub spec fn LeapTable.reads_as(self, stamp: Stamp, day: Int, nanos: Int) -> Bool {
+  if not -719_528 <= day <= 2_932_896 {
+    return @read_stamp(stamp) fails refusal and refusal.reason == :out_of_range
+  }
+
+  if not 0 <= nanos < 86_401 * 1_000_000_000 { return false }
+  label = Label { day, nanos }
+  if @instant(label, stamp.scale) returns instant {
+    @read_stamp(stamp) returns found
+      and found.label == label
+      and found.scale == stamp.scale
+      and found.is_provisional == (instant.is_provisional or stamp.is_provisional)
+  } else {
+    (@instant(label, stamp.scale) fails expected)
+      and (@read_stamp(stamp) fails refusal)
+      and refusal.reason == expected.reason
+      and refusal.is_provisional == (expected.is_provisional or stamp.is_provisional)
+  }
+}
+
+// Seconds are counted 86,400 to a day. Only the last one of a UTC day that gains a second is
+// ambiguous, and only there do `earlier` and `later` matter.
+pub proof fn seconds_are_read_as_defined(leaps: LeapTable, stamp: Stamp) {
+  require stamp.form is :unix | :week
+
+  spec day = stamp.nanos_since_1970().floor_div(86_400 * 1_000_000_000)
+  spec nanos = stamp.nanos_since_1970().floor_mod(86_400 * 1_000_000_000)
+  spec is_repeated =
+    nanos >= 86_399 * 1_000_000_000 and leaps.true_length(day, stamp.scale) == 86_401
+  claim if is_repeated and stamp.showing is none {
+    (leaps.read_stamp(stamp) fails refusal)
+      and refusal.reason == :ambiguous
+      and refusal.is_provisional == (stamp.is_provisional or day >= leaps.expires.day_number())
+  } else {
+    leaps.reads_as(
+      stamp,
+      day,
+      nanos + if is_repeated and stamp.showing == :later { 1_000_000_000 } else { 0 },
+    )
+  }
+}
+
+// A fraction of a day is a share of its true length, to the nearest nanosecond, a half going later.
+pub proof fn days_are_read_as_defined(leaps: LeapTable, stamp: Stamp) {
+  require stamp.form is :mjd | :jd
+
+  spec day = stamp.days_since_1970().floor_div(100_000_000_000_000_000_000)
+  spec share = stamp.days_since_1970().floor_mod(100_000_000_000_000_000_000)
+  spec length = leaps.true_length(day, stamp.scale)
+  spec nanos = (share * length + 50_000_000_000) / 100_000_000_000
+  claim if nanos == length * 1_000_000_000 {
+    leaps.reads_as(stamp, day + 1, 0)
+  } else {
+    leaps.reads_as(stamp, day, nanos)
+  }
+}
+
+// If two instants get one number, then it's refused unless a word chooses between them. A word is
+// written only where it's needed.
+pub proof fn stamps_are_never_guessed_at(
+  leaps: LeapTable,
+  a: Instant,
+  b: Instant,
+  form: StampForm,
+) {
+  require a.scale == b.scale
+
+  claim if leaps.stamp(a, form) returns stamp {
+    bare = Stamp { ..stamp, showing: none }
+    is_ambiguous = leaps.read_stamp(bare) fails refusal and refusal.reason == :ambiguous
+    is_shared = leaps.stamp(b, form) returns other
+      and other.number == stamp.number
+      and leaps.elapsed(a, b).nanos != 0
+    is_ambiguous == (stamp.showing is not none) and (is_ambiguous or not is_shared)
+  }
+
+  stamp_reads_back(leaps, a, form)
+  stamp_reads_back(leaps, b, form)
 }
