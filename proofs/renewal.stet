@@ -126,3 +126,26 @@ proof fn same_steps_give_same_offset(older: Calendar, newer: Calendar, day: civi
 
   if day > older.first_day() { same_steps_give_same_offset(older, newer, day - 1) }
 }
+
+// A stamp that's read unmarked keeps its label, and one that's refused unmarked keeps its reason.
+proof fn read_stamp_stands(
+  older: LeapTable,
+  old_smears: [Smear],
+  newer: LeapTable,
+  new_smears: [Smear],
+  stamp: Stamp,
+) {
+  require newer.renews(new_smears, older, old_smears)
+
+  claim if older.read_stamp(stamp) returns answer and not answer.is_provisional {
+    newer.read_stamp(stamp).label == answer.label
+  }
+
+  claim if older.read_stamp(stamp) fails refusal and refusal.is_final() {
+    newer.read_stamp(stamp) fails again and again.reason == refusal.reason
+  }
+
+  if older.label_of_stamp(stamp) returns label {
+    unmarked_instant_stands(older, old_smears, newer, new_smears, label, stamp.scale)
+  }
+}
