@@ -1,5 +1,5 @@
 # leaptime
-A Stet package for instants tagged by time scale. It converts among uniform, civil and smeared time, gives true elapsed time across leap seconds, and reads and prints `23:59:60`. You supply the table of leap seconds. The package has none built in, and reads no clock or file.
+A Stet package for instants tagged by time scale. It converts among uniform, civil and smeared time, gives true elapsed time across leap seconds, and reads and prints `23:59:60`, Unix time, GPS weeks and Julian dates. You supply the table of leap seconds. The package has none built in, and reads no clock or file.
 
 Add it with `stet add PATH_TO_THIS_FOLDER you/leaptime`, and then:
 
@@ -24,6 +24,10 @@ fn main() {
   Console.print("{leaps.convert(alert, :utc)}")  // 2016-12-31T23:59:60.5 UTC
   Console.print("{leaps.elapsed(flash, alert)}")  // 0.5 s
   Console.print("{leaps.convert(plan, :tai)}")  // 2030-01-01T00:00:37 TAI (provisional)
+
+  logged = leaps.parse("unix 1483228799.5 UTC later")
+  Console.print("{logged}")  // 2016-12-31T23:59:60.5 UTC
+  Console.print("{leaps.stamp(logged, :week)}")  // week 1930 17.5 GPS
 }
 ```
 
@@ -45,19 +49,46 @@ A smeared scale begins once its usual window would have closed for a leap second
 ## Calls
 | Call | What it does |
 |-|-|
-| `leaps.parse(text)` | Reads an `Instant` as it's printed, or from RFC 3339 |
+| `leaps.parse(text)` | Reads an `Instant` as it's printed, from RFC 3339, or from a stamp |
 | `leaps.instant(label, scale)` | Tags a `Label`, which is a date and a time of day, with its scale |
 | `leaps.convert(instant, scale)` | Returns the same instant on another scale |
 | `leaps.elapsed(from, to)` | Returns the true time between instants on any scales, with `nanos` as an i128 |
+| `leaps.stamp(instant, form)` | Returns a `Stamp`, which prints in the `StampForm` `:unix`, `:week`, `:mjd` or `:jd` |
 | `Label.of(date, hour, minute, second, nanosecond)`, `Label.parse(text)`, `Label.from_count(unix_nanos)` | Make a Label, or return none |
 
-The first four fail with a `Refusal`, whose `reason` is `:malformed`, `:no_such_label`, `:before_table`, `:out_of_range` (outside the years 0 to 9999) or `:unknown_smear`. To sort instants, convert them to one scale and compare their `label`s. Don't sort or subtract UTC by `label.count()`, which is Unix time, and so counts 23:59:60 as the second after it.
+The first five fail with a `Refusal`, whose `reason` is `:malformed`, `:no_such_label`, `:before_table`, `:out_of_range` (outside the years 0 to 9999), `:unknown_smear` or `:ambiguous`. To sort instants, convert them to one scale and compare their `label`s. Don't sort or subtract UTC by `label.count()`, which counts 23:59:60 as the second after it.
+
+## Stamps
+| Stamp | Its number | Scales |
+|-|-|-|
+| `unix 1483228800.25 UTC` | Seconds since 1970-01-01T00:00:00 on that scale, with 86,400 to every day | Any |
+| `week 1930 17.5 GPS` | Whole weeks since 1980-01-06T00:00:00, never rolled over, then seconds from 0 to below 604,800 | GPS |
+| `mjd 57753.75 TT` | Days since 1858-11-17T00:00:00 on that scale | Any |
+| `jd 2457754.25 TT` | The same number plus 2,400,000.5 | Any |
+
+On UTC, a day's fraction is a share of its true length, which may be 86,401 or 86,399 seconds. So `mjd 57753.75 UTC` is `2016-12-31T18:00:00.75 UTC`.
+
+**Reading.** Words have single spaces between them, and ` (provisional)` may end any stamp. A number is ASCII digits, with an optional minus, and an optional point with digits on both sides. A week has no point, and its seconds have no minus. Not counting zeros at the end, seconds may have 9 decimals and days 20. Anything else is `:malformed`. Days are read to the nearest nanosecond, a half going later. A stamp outside the years 0 to 9999 is `:out_of_range`, however many digits it has. Otherwise it's accepted or refused as its label would be, so a Unix stamp in a removed second is `:no_such_label`.
+
+**The repeated second.** A server on UTC shows a leap day's last Unix second twice, so a word after the scale has to choose one:
+
+| Stamp | Is read as |
+|-|-|
+| `unix 1483228799.5 UTC earlier` | `2016-12-31T23:59:59.5 UTC` |
+| `unix 1483228799.5 UTC later` | `2016-12-31T23:59:60.5 UTC` |
+| `unix 1483228799.5 UTC` | Refused as `:ambiguous`, and marked if the leap second is only a guess |
+
+On any other Unix stamp either word changes nothing, so one choice can serve a whole log. On the other forms it's malformed.
+
+`label.count()` differs from a Unix stamp at 23:59:60, where it's a second more. For 2016-12-31T23:59:60.5 it's 1483228800.5 seconds, in nanoseconds, which is also the count of the next day's 00:00:00.5. The stamp repeats the second before instead, and is `unix 1483228799.5 UTC later`.
+
+**Writing.** A stamp stays on its instant's scale, except that the week form first converts to GPS. It's marked or refused as that conversion would be. Seconds are exact, and days are rounded to 14 decimals, a half going later, which is enough to read back the same nanosecond. Zeros at the end of a fraction are dropped, and then a bare point. `earlier` or `later` is written only where it's needed.
 
 ## Provisional answers
-An Instant, an Elapsed and a Refusal each have `is_provisional`, and print "(provisional)" if it's set. It's set for civil and smeared times from the start of the expiry date on, and stays set on whatever is worked out from them. Uniform times alone never need it. To check an observed label again under a newer table, call `newer.instant(stale.label, stale.scale)`. To renew an answer, work it out again from the observation.
+An Instant, an Elapsed, a Stamp and a Refusal each have `is_provisional`, and print "(provisional)" if it's set. It's set for civil and smeared times from the start of the expiry date on, and stays set on whatever is worked out from them. Uniform times alone never need it. To check an observed label again under a newer table, call `newer.instant(stale.label, stale.scale)`. To renew an answer, work it out again from the observation.
 
 ## What's proved
-These hold for every table and instant. Most are in promises.stet, and the rest are on the calls themselves.
+These hold for every table and instant. Most are in promises.stet and stamp_promises.stet, and the rest are on the calls themselves.
 
 **Tables**
 - A table is accepted exactly if no leap second is before its start or shares a day, and each smear has a well-formed name of its own, has exceptions only for leap seconds, and has windows that last a second and don't overlap.
@@ -72,17 +103,25 @@ These hold for every table and instant. Most are in promises.stet, and the rest 
 - Outside your windows, converting between a smeared scale and UTC leaves any label that both have alone. Inside one, the scale takes up the leap second evenly. It never jumps or stalls, and stays within a second of UTC.
 - No call panics, whatever its input.
 
+**Stamps**, as numbers and words. Their spelling is only tested.
+- A stamp is written with the number that its form defines, and is marked or refused as its conversion is.
+- A stamp is read as the label that its form defines, and then accepted, marked or refused as that label is. It's ambiguous exactly if it's in the last Unix second of a UTC day that gains one, and has no word to choose.
+- A stamp that's written reads back, with the same table, as the same nanosecond with the same mark.
+- Within one form and scale, a later instant gets a larger number, except from `earlier` to `later` within one repeated second.
+- If two instants on a scale get one number, it's refused without `earlier` or `later`. Those words are written exactly where the stamp would otherwise be refused as ambiguous.
+
 **Provisional answers**
 - An Instant or an Elapsed is marked exactly if it comes from a marked instant or marked text, or involves a civil or smeared time past the expiry. A smeared time is also marked once any of its smear's windows could have opened for a leap second at the end of the expiry date.
 - Refusing a marked instant gives a marked refusal, unless its text is malformed. So does refusing to convert one that's past this table's expiry.
 - On every scale, a newer table accepts an unmarked instant, and gives the same label for an unmarked conversion and the same time for an unmarked `elapsed`. An unmarked refusal stays a refusal, unless it was for an unknown smear. Its reason stays too, except in `elapsed`.
+- A newer table reads any unmarked text, stamp or not, as the same label, and writes an unmarked stamp with the same number and words. Their unmarked refusals keep their reasons, unless they were for an unknown smear.
 
 A newer table is one with the same start and offset, and the same leap seconds and exceptions up to the old expiry. Each smear keeps its usual window, so if a clock changes its window, add an exception. One case is left out, and can change an unmarked answer: a new exception that opens more than a day before midnight, and sooner than any of that smear's old windows.
 
 ## What's only tested
-- Which label and scale a text is read as, and how anything is printed. The proofs about `parse` begin once it has them.
+- Which label and scale, or which stamp's number and words, a text is read as, and how anything is printed. The proofs about `parse` begin once it has them.
 - Which characters a smear's name may have.
-- Which error or reason a refusal gives, and that `convert` refuses a valid instant only if the other scale is unknown or doesn't reach that far.
+- Which error or reason a refusal gives, apart from what's said above, and that `convert` refuses a valid instant only if the other scale is unknown or doesn't reach that far.
 - That an unmarked answer is still unmarked under a newer table.
 
-tests/model.tests also compares labels, elapsed times and marks with a slow model, on generated tables. No rule is left to a check at run time.
+tests/model.tests also compares labels, stamps, elapsed times and marks with a slow model, on generated tables. No rule is left to a check at run time.

@@ -77,7 +77,8 @@ pub fn fraction_text(nanosecond: Int) -> Text {
 pub type Count = i128 where -(1 << 70) <= it <= 1 << 70
 
 // Returns the nanoseconds since 1970-01-01T00:00:00 on a clock whose days all have 86,400 seconds.
-// As in Unix time, a second 60 gets the counts of the second after it, so don't sort UTC by this.
+// A second 60 gets the counts of the second after it, so don't sort UTC by this. A Unix stamp
+// repeats the second before it instead.
 pub fn Label.count(self) -> Count {
   // Many promises are stated in counts, so this one doesn't rely on the code's constants.
   claim result == @day * 86_400 * 1_000_000_000 + @nanos

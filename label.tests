@@ -40,7 +40,7 @@ test shown_from_count {
   -62_167_219_200_000_000_001 => none
 }
 
-test "a second 60 is counted as the second after it, as in Unix time" {
+test "a second 60 is counted as the second after it" {
   leap = Label.of(new_years_eve, 23, 59, 60, 900_000_000) else panic("not a label")
   expect shown_from_count(leap.count()) == "2017-01-01T00:00:00.9"
 }
