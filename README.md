@@ -105,7 +105,7 @@ These hold for every table and instant. Most are in promises.stet and stamp_prom
 
 **Stamps**, as numbers and words. Their spelling is only tested.
 - A stamp is written with the number that its form defines, and is marked or refused as its conversion is.
-- A stamp is read as the label that its form defines, and then accepted, marked or refused as that label is. It's ambiguous exactly if it's in the last Unix second of a UTC day that gains one, and has no word to choose.
+- A stamp is read as the label that its form defines, and then accepted, marked or refused as that label is. The one exception is the last Unix second of a UTC day that gains one, which is ambiguous unless a word chooses.
 - A stamp that's written reads back, with the same table, as the same nanosecond with the same mark.
 - Within one form and scale, a later instant gets a larger number, except from `earlier` to `later` within one repeated second.
 - If two instants on a scale get one number, it's refused without `earlier` or `later`. Those words are written exactly where the stamp would otherwise be refused as ambiguous.
@@ -114,7 +114,7 @@ These hold for every table and instant. Most are in promises.stet and stamp_prom
 - An Instant or an Elapsed is marked exactly if it comes from a marked instant or marked text, or involves a civil or smeared time past the expiry. A smeared time is also marked once any of its smear's windows could have opened for a leap second at the end of the expiry date.
 - Refusing a marked instant gives a marked refusal, unless its text is malformed. So does refusing to convert one that's past this table's expiry.
 - On every scale, a newer table accepts an unmarked instant, and gives the same label for an unmarked conversion and the same time for an unmarked `elapsed`. An unmarked refusal stays a refusal, unless it was for an unknown smear. Its reason stays too, except in `elapsed`.
-- A newer table reads any unmarked text, stamp or not, as the same label, and writes an unmarked stamp with the same number and words. Their unmarked refusals keep their reasons, unless they were for an unknown smear.
+- If any text, stamp or not, was read unmarked, a newer table reads it as the same label. It writes an unmarked stamp with the same number and words. Their unmarked refusals keep their reasons, unless they were for an unknown smear.
 
 A newer table is one with the same start and offset, and the same leap seconds and exceptions up to the old expiry. Each smear keeps its usual window, so if a clock changes its window, add an exception. One case is left out, and can change an unmarked answer: a new exception that opens more than a day before midnight, and sooner than any of that smear's old windows.
 

@@ -76,6 +76,16 @@ pub proof fn stamps_follow_time(leaps: LeapTable, a: Instant, b: Instant, form: 
   if a.scale == b.scale and b.label < a.label { positions_rise(leaps, a.scale, b.label, a.label) }
 }
 
+// Once a text is found to spell a stamp, `parse` gives just what `read_stamp` does.
+pub proof fn parse_reads_stamps(leaps: LeapTable, text: Str, stamp: Stamp) {
+  require Stamp.parse(text) == stamp, parse_tagged(text.trim_suffix(" (provisional)")) is none
+
+  claim if leaps.read_stamp(stamp) returns instant { leaps.parse(text) == instant }
+  claim if leaps.read_stamp(stamp) fails refusal {
+    leaps.parse(text) fails again and again == refusal
+  }
+}
+
 // Reading the stamp gives what `instant` does for this label, with the stamp's mark passed on. It's
 // out of range if the day is outside the years 0 to 9999.
 pub spec fn LeapTable.reads_as(self, stamp: Stamp, day: Int, nanos: Int) -> Bool {
