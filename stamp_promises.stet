@@ -42,8 +42,6 @@ pub proof fn stamp_is_written_as_defined(leaps: LeapTable, start: Instant, form:
           == (day * 100_000_000_000_000 + (nanos * 200_000 + length) / (2 * length)) * 1_000_000
       }
   }
-
-  conversion_keeps_the_moment(leaps, start, scale)
 }
 
 // A stamp that's written reads back as the same nanosecond, with the same mark.
