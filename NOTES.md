@@ -1,8 +1,7 @@
 # Notes
 
 ## Open questions about the spec
-- **Is the last Unix second of a day past the expiry ambiguous, if the table lists no leap second for it?** Here it isn't. It's read as 23:59:59, even with `later`, and is marked provisional, since a newer table may find that it was repeated.
-- **Is a stamp in days judged before or after it's rounded?** Here it's after, so one that rounds up to midnight is accepted or refused as that midnight is. A UTC day before the table's start is taken to have 86,400 seconds for that.
+- **How should RFC 3339 text show that it's provisional?** The form ends at its `Z`, but rule 5 has every answer past the expiry marked. Here the rule wins, so such an answer prints with ` (provisional)` after the `Z`, which a database won't take. It also has `is_provisional`, and a caller who accepts the risk gets the bare text from `without_mark()`.
 
 ## Rules that must always hold
 1. If I convert between uniform and civil time and back, I get the same nanosecond.
@@ -14,6 +13,8 @@
 7. A stamp that's written reads back, with the same table, as the same nanosecond with the same mark.
 8. Within one form and scale, a later instant never gets a smaller number, except from `earlier` to `later` within one repeated second. A stamp that could name two instants is never guessed at.
 9. A newer table never changes an unmarked stamp, read or written, within the limit that README.md gives.
+10. RFC 3339 text always has exactly the number of decimals that I asked for.
+11. With 9 decimals, it reads back, with the same table, as the same nanosecond that converting to UTC gives.
 
 ## Rules that the owner has settled
 - The expiry date is itself past the expiry. A table expires at the UTC midnight that begins that date, as the published leap-seconds.list does.
@@ -23,6 +24,8 @@
 - A clock is taken to have used its usual window for a leap second just before the table's start. If it used a longer one, the table has to start early enough to list that leap second and its exception, or the first hours can be off by up to a second.
 - `Label.count` isn't a conversion, and needn't keep order. It puts 23:59:60.9 after 00:00:00.1.
 - A smear is linear.
+- The last Unix second of a day past the expiry isn't ambiguous if the table lists no leap second for it. It's read as 23:59:59, even with `later`, and is marked provisional, since a newer table may find that it was repeated.
+- A stamp in days is judged after it's rounded, so one that rounds up to midnight is accepted or refused as that midnight is. A UTC day before the table's start is taken to have 86,400 seconds for that.
 
 ## Other rules
 - Civil time begins at the table's start. Only whole leap seconds are covered, so a real table starts in 1972 or later.
@@ -41,3 +44,6 @@
 - A stamp's words are case-sensitive. Its numbers may have leading zeros, and `-0` is 0 wherever a minus is allowed.
 - A stamp that's outside the years 0 to 9999 is out of range even if its smear is unknown. A week's seconds from 604,800 up are malformed, however many digits they have.
 - A refusal as out of range is marked if a leap second past the expiry could bring the stamp into range. That only happens to UTC days that are half a nanosecond short of the year 10000.
+- RFC 3339 text is rounded to a label that existed, as rule 4 asks. So it can round up into an inserted 23:59:60, and it skips a removed 23:59:59.
+- RFC 3339 text that rounds up to the expiry's midnight is marked, as that midnight is. An instant just before the table's start is refused, even if it would round up to the start.
+- Refusing RFC 3339 text that would round into the year 10000 is always marked, since the last day of 9999 is past any table's expiry.
