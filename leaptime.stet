@@ -5,7 +5,7 @@
 
 pub module
 
-part instant, stamp, stamp_text, promises, stamp_promises, proofs/positions, proofs/renewal
+part instant, stamp, stamp_text, rfc3339, promises, stamp_promises, proofs/positions, proofs/renewal
 
 must not panic
 
