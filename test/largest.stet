@@ -31,6 +31,10 @@ fn main() {
       read_back = leaps.parse("{leaps.stamp(leap, form)}")
       check(leaps.convert(read_back, :utc) == leap, "a stamp reads back")
     }
+
+    check(leaps.parse("{leaps.rfc3339(leap, 9)}") == leap, "RFC 3339 text reads back")
+    midnight = "{smeared.label}Z"
+    check("{leaps.rfc3339(leap, 0)}" == midnight, "half a leap second rounds up to midnight")
   }
 
   // Nothing limits how many digits a stamp has.

@@ -1,6 +1,6 @@
 // Compares the package with a slow model, on made-up tables that start on 1970-01-01.
 
-import leaptime { Instant, Label, Leap, LeapTable, Scale, Smear, StampForm, Window }
+import leaptime { Decimals, Instant, Label, Leap, LeapTable, Scale, Smear, StampForm, Window }
 import time { Date }
 
 const second = 1_000_000_000
@@ -395,6 +395,67 @@ test "later leap seconds change no unmarked stamp, read or written" (
         answer = writing(older, instant, form)
         expect answer.ends_with("(provisional)") or writing(newer, instant, form) == answer
       }
+    }
+  }
+}
+
+// Returns the RFC 3339 text for an instant that's already on UTC, by cutting its digits short and
+// carrying by hand.
+fn World.rfc3339(self, utc: Instant, decimals: Int) -> Text {
+  place = 10.pow(9 - decimals)
+  left_over = utc.label.nanos % place
+  nanos = utc.label.nanos - left_over + if 2 * left_over >= place { place } else { 0 }
+  label = if nanos < @day_length(utc.label.day) {
+    Label { ..utc.label, nanos }
+  } else {
+    Label { day: utc.label.day + 1, nanos: 0 }
+  }
+
+  (whole, digits) = "{label}".cut('.')
+  fraction = if decimals == 0 { "" } else { ".{(digits else "").pad_end(decimals, '0')}" }
+  is_provisional = utc.is_provisional or label.day >= @expires
+  "{whole}{fraction}Z{if is_provisional { " (provisional)" } else { "" }}"
+}
+
+fn rfc3339(leaps: LeapTable, instant: Instant, decimals: Decimals) -> Text {
+  "{leaps.rfc3339(instant, decimals)}" catch e { "{e}" }
+}
+
+test "RFC 3339 text agrees with the model, and reads back" (
+  world: World,
+  probe: Probe,
+  decimals: Decimals,
+) {
+  leaps = world.build() else return
+  for label in probe.labels(world) {
+    for scale in scales {
+      start = leaps.instant(label, scale) catch _ { continue }
+      text = rfc3339(leaps, start, decimals)
+      utc = leaps.convert(start, :utc) catch e {
+        expect text == "{e}"
+        continue
+      }
+
+      expect text == world.rfc3339(utc, decimals)
+      expect leaps.parse(text).is_provisional == text.ends_with("(provisional)")
+      expect leaps.parse(rfc3339(leaps, start, 9)) == utc
+    }
+  }
+}
+
+test "later leap seconds change no unmarked RFC 3339 text" (
+  world: World,
+  probe: Probe,
+  decimals: Decimals,
+  news: DayEnds,
+) {
+  older = world.build() else return
+  newer = world.renewed(news).build() else return
+  for label in probe.labels(world) {
+    for scale in scales {
+      instant = older.instant(label, scale) catch _ { continue }
+      answer = rfc3339(older, instant, decimals)
+      expect answer.ends_with("(provisional)") or rfc3339(newer, instant, decimals) == answer
     }
   }
 }
