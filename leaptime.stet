@@ -5,7 +5,16 @@
 
 pub module
 
-part instant, stamp, stamp_text, rfc3339, promises, stamp_promises, proofs/positions, proofs/renewal
+part instant
+part stamp
+part stamp_text
+part rfc3339
+part promises
+part stamp_promises
+part rfc3339_promises
+part proofs/positions
+part proofs/renewal
+part proofs/rounding
 
 must not panic
 

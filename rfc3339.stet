@@ -31,10 +31,16 @@ pub fn LeapTable.rfc3339(self, instant: Instant, decimals: Decimals) -> Rfc3339 
 
   // UTC and TAI begin their seconds together, so rounding the position rounds the label, and leaves
   // it to the calendar to say which second comes next.
-  place = last_place(decimals)
-  position = (@position(utc.label, :utc) + place / 2).floor_div(place) * place
-  label = @label_at(position, :utc)
+  label = @label_at(round(@position(utc.label, :utc), decimals), :utc)
   Rfc3339 { label, decimals, is_provisional: utc.is_provisional or @is_past_expiry(label, :utc) }
+}
+
+fn round(position: Count, decimals: Decimals) -> i128 {
+  claim result == nearest_with(decimals, position) by { cases decimals }
+  claim (result - position).abs() <= 500_000_000 by { cases decimals }
+
+  place = last_place(decimals)
+  (position + place / 2).floor_div(place) * place
 }
 
 // Prints as "2016-12-31T23:59:60.250Z".

@@ -1,0 +1,101 @@
+// The package's promises about RFC 3339 text, proved for every table.
+
+part of leaptime
+
+// The nanoseconds between neighboring times that have this many decimals.
+pub spec fn spacing(decimals: Decimals) -> Int { 10.power(9 - decimals) }
+
+// The nearest nanoseconds that have this many decimals, a half going later.
+pub spec fn nearest_with(decimals: Decimals, nanos: Int) -> Int {
+  (2 * nanos + spacing(decimals)).floor_div(2 * spacing(decimals)) * spacing(decimals)
+}
+
+// Writing converts the instant to UTC, and has that conversion's refusal. Otherwise its label is
+// the nearest with that many decimals, a half going later, in a day of its true length. It's marked
+// if the conversion is, or if that label is past the expiry.
+pub proof fn rfc3339_is_rounded_as_defined(leaps: LeapTable, start: Instant, decimals: Decimals) {
+  claim if leaps.convert(start, :utc) fails refusal {
+    leaps.rfc3339(start, decimals) fails again and again == refusal
+  }
+
+  claim if leaps.convert(start, :utc) returns utc {
+    Label { day, nanos } = utc.label
+    rounded = nearest_with(decimals, nanos)
+    is_next_day = rounded == leaps.true_length(day, :utc) * 1_000_000_000
+    if is_next_day and day == 2_932_896 {
+      leaps.rfc3339(start, decimals) fails refusal
+        and refusal == Refusal { reason: :out_of_range, is_provisional: true }
+    } else {
+      answer = leaps.rfc3339(start, decimals)
+      answer.decimals == decimals
+        and (answer.label.day, answer.label.nanos)
+          == (if is_next_day { (day + 1, 0) } else { (day, rounded) })
+        and answer.is_provisional
+          == (utc.is_provisional or answer.label.day >= leaps.expires.day_number())
+    }
+  }
+
+  if leaps.convert(start, :utc) returns utc { rounding_keeps_to_days(leaps, utc.label, decimals) }
+}
+
+// The time that's written really existed, and is at most half its last place from the instant.
+pub proof fn rfc3339_is_real_and_near(leaps: LeapTable, start: Instant, decimals: Decimals) {
+  claim if leaps.rfc3339(start, decimals) returns answer {
+    written = leaps.instant(answer.label, :utc)
+    -spacing(decimals) < 2 * leaps.elapsed(start, written).nanos <= spacing(decimals)
+  } by {
+    cases decimals
+  }
+}
+
+// With the same decimals, a later instant is never written as an earlier time.
+pub proof fn rfc3339_follows_time(leaps: LeapTable, a: Instant, b: Instant, decimals: Decimals) {
+  claim if leaps.elapsed(a, b) returns span
+      and span.nanos >= 0
+      and leaps.rfc3339(a, decimals) returns first
+      and leaps.rfc3339(b, decimals) returns second {
+    first.label <= second.label
+  }
+
+  conversion_keeps_the_moment(leaps, a, :utc)
+  conversion_keeps_the_moment(leaps, b, :utc)
+  if leaps.position(a.label, a.scale) returns p and leaps.position(b.label, b.scale) returns q {
+    rounding_keeps_order(p, q, decimals)
+  }
+
+  if leaps.rfc3339(a, decimals) returns first and leaps.rfc3339(b, decimals) returns second {
+    if second.label < first.label { positions_rise(leaps, :utc, second.label, first.label) }
+  }
+}
+
+// With 9 decimals, nothing is rounded or newly refused.
+pub proof fn nine_decimals_are_exact(leaps: LeapTable, start: Instant) {
+  claim if leaps.convert(start, :utc) returns utc {
+    answer = leaps.rfc3339(start, 9)
+    answer.label == utc.label and answer.is_provisional == utc.is_provisional
+  }
+}
+
+// A newer table gives the same time for an unmarked answer, or refuses for the same reason.
+pub proof fn unmarked_rfc3339_stands(
+  older: LeapTable,
+  old_smears: [Smear],
+  newer: LeapTable,
+  new_smears: [Smear],
+  start: Instant,
+  decimals: Decimals,
+) {
+  require newer.renews(new_smears, older, old_smears)
+
+  claim if older.rfc3339(start, decimals) returns answer and not answer.is_provisional {
+    newer.rfc3339(start, decimals).label == answer.label
+  }
+
+  claim if older.rfc3339(start, decimals) fails refusal and refusal.is_final() {
+    newer.rfc3339(start, decimals) fails again and again.reason == refusal.reason
+  }
+
+  unmarked_conversion_stands(older, old_smears, newer, new_smears, start, :utc)
+  rfc3339_is_rounded_as_defined(older, start, decimals)
+  rfc3339_is_rounded_as_defined(newer, start, decimals)
+}
