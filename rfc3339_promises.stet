@@ -99,3 +99,21 @@ pub proof fn unmarked_rfc3339_stands(
   rfc3339_is_rounded_as_defined(older, start, decimals)
   rfc3339_is_rounded_as_defined(newer, start, decimals)
 }
+
+// The text is 19 bytes of date and time, a point and the digits that were asked for, and a Z. With
+// none there's no point. Printing adds only the mark.
+pub proof fn rfc3339_has_its_decimals(leaps: LeapTable, start: Instant, decimals: Decimals) {
+  claim if leaps.rfc3339(start, decimals) returns answer {
+    text = answer.without_mark().bytes
+    text.size == (if decimals == 0 { 20 } else { 21 + decimals })
+      and (decimals == 0 or text[19] == '.')
+      and (every at in 20..20 + decimals { '0' <= text[at] <= '9' })
+      and text[text.size - 1] == 'Z'
+  }
+
+  claim if leaps.rfc3339(start, decimals) returns answer {
+    answer.text().bytes
+      == answer.without_mark().bytes
+        + (if answer.is_provisional { " (provisional)" } else { "" }).bytes
+  }
+}
