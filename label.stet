@@ -1,6 +1,6 @@
 // What a clock shows, without regard to which clock it is.
 
-part label_text
+part label_text, proofs/reading
 
 import time { Date, DayNumber }
 

@@ -15,6 +15,7 @@ part rfc3339_promises
 part proofs/positions
 part proofs/renewal
 part proofs/rounding
+part proofs/spelling
 
 must not panic
 

@@ -117,3 +117,17 @@ pub proof fn rfc3339_has_its_decimals(leaps: LeapTable, start: Instant, decimals
         + (if answer.is_provisional { " (provisional)" } else { "" }).bytes
   }
 }
+
+// With 9 decimals, the printed text reads back as just what converting to UTC gives, mark and all.
+pub proof fn rfc3339_reads_back(leaps: LeapTable, start: Instant) {
+  claim if leaps.convert(start, :utc) returns utc {
+    leaps.parse(leaps.rfc3339(start, 9).text()) == utc
+  }
+
+  nine_decimals_are_exact(leaps, start)
+  if leaps.rfc3339(start, 9) returns answer {
+    text_spells_label(answer)
+    spelled_is_tagged(answer.without_mark(), answer.label)
+    mark_comes_off(answer)
+  }
+}
