@@ -1,5 +1,5 @@
 # leaptime
-A Stet package for instants tagged by time scale. It converts among uniform, civil and smeared time, gives true elapsed time across leap seconds, and reads and prints `23:59:60`, Unix time, GPS weeks and Julian dates. You supply the table of leap seconds. The package has none built in, and reads no clock or file.
+A Stet package for instants tagged by time scale. It converts among uniform, civil and smeared time, gives true elapsed time across leap seconds, and reads and prints `23:59:60`, RFC 3339, Unix time, GPS weeks and Julian dates. You supply the table of leap seconds. The package has none built in, and reads no clock or file.
 
 Add it with `stet add PATH_TO_THIS_FOLDER you/leaptime`, and then:
 
@@ -28,6 +28,7 @@ fn main() {
   logged = leaps.parse("unix 1483228799.5 UTC later")
   Console.print("{logged}")  // 2016-12-31T23:59:60.5 UTC
   Console.print("{leaps.stamp(logged, :week)}")  // week 1930 17.5 GPS
+  Console.print("{leaps.rfc3339(logged, 3)}")  // 2016-12-31T23:59:60.500Z
 }
 ```
 
@@ -54,9 +55,10 @@ A smeared scale begins once its usual window would have closed for a leap second
 | `leaps.convert(instant, scale)` | Returns the same instant on another scale |
 | `leaps.elapsed(from, to)` | Returns the true time between instants on any scales, with `nanos` as an i128 |
 | `leaps.stamp(instant, form)` | Returns a `Stamp`, which prints in the `StampForm` `:unix`, `:week`, `:mjd` or `:jd` |
+| `leaps.rfc3339(instant, decimals)` | Returns an `Rfc3339`, which prints in UTC with 0 to 9 decimals |
 | `Label.of(date, hour, minute, second, nanosecond)`, `Label.parse(text)`, `Label.from_count(unix_nanos)` | Make a Label, or return none |
 
-The first five fail with a `Refusal`, whose `reason` is `:malformed`, `:no_such_label`, `:before_table`, `:out_of_range` (outside the years 0 to 9999), `:unknown_smear` or `:ambiguous`. To sort instants, convert them to one scale and compare their `label`s. Don't sort or subtract UTC by `label.count()`, which counts 23:59:60 as the second after it.
+The first six fail with a `Refusal`, whose `reason` is `:malformed`, `:no_such_label`, `:before_table`, `:out_of_range` (outside the years 0 to 9999), `:unknown_smear` or `:ambiguous`. To sort instants, convert them to one scale and compare their `label`s. Don't sort or subtract UTC by `label.count()`, which counts 23:59:60 as the second after it.
 
 ## Stamps
 | Stamp | Its number | Scales |
@@ -84,11 +86,26 @@ On any other Unix stamp either word changes nothing, so one choice can serve a w
 
 **Writing.** A stamp stays on its instant's scale, except that the week form first converts to GPS. It's marked or refused as that conversion would be. Seconds are exact, and days are rounded to 14 decimals, a half going later, which is enough to read back the same nanosecond. Zeros at the end of a fraction are dropped, and then a bare point. `earlier` or `later` is written only where it's needed.
 
+## RFC 3339
+`leaps.rfc3339(instant, decimals)` converts an instant to UTC, and is refused if that conversion would be. It then rounds to the nearest time with that many decimals, a half going later. A time that would round into the year 10000 is `:out_of_range`.
+
+| Instant | Decimals | Is written as |
+|-|-|-|
+| `unix 1483200000.123 smeared:cloud` | 3 | `2016-12-31T16:00:00.290Z` |
+| `unix 1483200000.123 smeared:cloud` | 0 | `2016-12-31T16:00:00Z` |
+| `2016-12-31T23:59:59.9996 UTC` | 3 | `2016-12-31T23:59:60.000Z` |
+| `2016-12-31T23:59:60.9996 UTC` | 3 | `2017-01-01T00:00:00.000Z` |
+| `2030-01-01T00:00:37 TAI` | 3 | `2030-01-01T00:00:00.000Z (provisional)` |
+
+`decimals` has the type `Decimals`, which allows only 0 to 9. If the number comes from outside, check it with `Decimals.of(n)`, which returns none for any other.
+
+A provisional answer prints with its mark, like any other, and a database won't take that. Renew your table, or look at `is_provisional` and send `without_mark()`, which is the text up to the `Z`. Some databases also refuse or move a second 60, though RFC 3339 allows it.
+
 ## Provisional answers
-An Instant, an Elapsed, a Stamp and a Refusal each have `is_provisional`, and print "(provisional)" if it's set. It's set for civil and smeared times from the start of the expiry date on, and stays set on whatever is worked out from them. Uniform times alone never need it. To check an observed label again under a newer table, call `newer.instant(stale.label, stale.scale)`. To renew an answer, work it out again from the observation.
+An Instant, an Elapsed, a Stamp, an Rfc3339 and a Refusal each have `is_provisional`, and print "(provisional)" if it's set. It's set for civil and smeared times from the start of the expiry date on, and stays set on whatever is worked out from them. Uniform times alone never need it. To check an observed label again under a newer table, call `newer.instant(stale.label, stale.scale)`. To renew an answer, work it out again from the observation.
 
 ## What's proved
-These hold for every table and instant. Most are in promises.stet and stamp_promises.stet, and the rest are on the calls themselves.
+These hold for every table and instant. Most are in promises.stet, stamp_promises.stet and rfc3339_promises.stet, and the rest are on the calls themselves.
 
 **Tables**
 - A table is accepted exactly if no leap second is before its start or shares a day, and each smear has a well-formed name of its own, has exceptions only for leap seconds, and has windows that last a second and don't overlap.
@@ -110,18 +127,25 @@ These hold for every table and instant. Most are in promises.stet and stamp_prom
 - Within one form and scale, a later instant gets a larger number, except from `earlier` to `later` within one repeated second.
 - If two instants on a scale get one number, it's refused without `earlier` or `later`. Those words are written exactly where the stamp would otherwise be refused as ambiguous.
 
+**RFC 3339**
+- The text has exactly the decimals that you asked for, and then its `Z`. With 0 there's no point.
+- With 9 decimals, the printed text reads back, with the same table, as the same nanosecond and mark that converting to UTC gives.
+- An instant is rounded to the nearest time with that many decimals, a half going later, and that's a time which existed. With the same decimals, a later instant never gets an earlier time. With fewer than 9, that the digits spell this time is only tested.
+- It's refused just as its conversion is, or else only for rounding into the year 10000. It's marked exactly if its conversion is, or if the rounded time is past the expiry.
+
 **Provisional answers**
 - An Instant or an Elapsed is marked exactly if it comes from a marked instant or marked text, or involves a civil or smeared time past the expiry. A smeared time is also marked once any of its smear's windows could have opened for a leap second at the end of the expiry date.
 - Refusing a marked instant gives a marked refusal, unless its text is malformed. So does refusing to convert one that's past this table's expiry.
 - On every scale, a newer table accepts an unmarked instant, and gives the same label for an unmarked conversion and the same time for an unmarked `elapsed`. An unmarked refusal stays a refusal, unless it was for an unknown smear. Its reason stays too, except in `elapsed`.
 - If any text, stamp or not, was read unmarked, a newer table reads it as the same label. It writes an unmarked stamp with the same number and words. Their unmarked refusals keep their reasons, unless they were for an unknown smear.
+- A newer table rounds an unmarked RFC 3339 answer to the same time. An unmarked refusal keeps its reason, unless it was for an unknown smear.
 
 A newer table is one with the same start and offset, and the same leap seconds and exceptions up to the old expiry. Each smear keeps its usual window, so if a clock changes its window, add an exception. One case is left out, and can change an unmarked answer: a new exception that opens more than a day before midnight, and sooner than any of that smear's old windows.
 
 ## What's only tested
-- Which label and scale, or which stamp's number and words, a text is read as, and how anything is printed. The proofs about `parse` begin once it has them.
+- Which label and scale, or which stamp's number and words, a text is read as, and how anything is printed, apart from what's said above about RFC 3339. The other proofs about `parse` begin once it has them.
 - Which characters a smear's name may have.
 - Which error or reason a refusal gives, apart from what's said above, and that `convert` refuses a valid instant only if the other scale is unknown or doesn't reach that far.
 - That an unmarked answer is still unmarked under a newer table.
 
-tests/model.tests also compares labels, stamps, elapsed times and marks with a slow model, on generated tables. No rule is left to a check at run time.
+tests/model.tests also compares labels, stamps, RFC 3339 text, elapsed times and marks with a slow model, on generated tables. No rule is left to a check at run time.
