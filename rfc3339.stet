@@ -36,8 +36,8 @@ pub fn LeapTable.rfc3339(self, instant: Instant, decimals: Decimals) -> Rfc3339 
 }
 
 fn round(position: Count, decimals: Decimals) -> i128 {
-  claim result == nearest_with(decimals, position) by { cases decimals }
-  claim (result - position).abs() <= 500_000_000 by { cases decimals }
+  claim result == nearest_with(decimals, position)
+  claim (result - position).abs() <= 500_000_000
 
   place = last_place(decimals)
   (position + place / 2).floor_div(place) * place

@@ -3,18 +3,15 @@
 part of leaptime
 
 proof fn rounding_keeps_order(p: Count, q: Count, decimals: Decimals) {
-  claim if p <= q { nearest_with(decimals, p) <= nearest_with(decimals, q) } by { cases decimals }
+  claim if p <= q { nearest_with(decimals, p) <= nearest_with(decimals, q) }
 }
 
 // Whole seconds have no effect on rounding, and it never passes one.
 proof fn rounding_ignores_seconds(seconds: Int, nanos: NanosOfDay, decimals: Decimals) {
   spec rounded = nearest_with(decimals, nanos)
-  claim nearest_with(decimals, seconds * 1_000_000_000 + nanos)
-      == seconds * 1_000_000_000 + rounded by {
-    cases decimals
-  }
+  claim nearest_with(decimals, seconds * 1_000_000_000 + nanos) == seconds * 1_000_000_000 + rounded
 
-  claim 0 <= rounded <= (nanos / 1_000_000_000 + 1) * 1_000_000_000 by { cases decimals }
+  claim 0 <= rounded <= (nanos / 1_000_000_000 + 1) * 1_000_000_000
 }
 
 // A rounded position's label is later in the same day, or else is the next midnight.
