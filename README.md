@@ -97,7 +97,7 @@ On any other Unix stamp either word changes nothing, so one choice can serve a w
 | `2016-12-31T23:59:60.9996 UTC` | 3 | `2017-01-01T00:00:00.000Z` |
 | `2030-01-01T00:00:37 TAI` | 3 | `2030-01-01T00:00:00.000Z (provisional)` |
 
-`decimals` has the type `Decimals`, which allows only 0 to 9. If the number comes from outside, check it with `Decimals.of(n)`, which returns none for any other.
+`decimals` has the type `Decimals`, which allows only 0 to 9. Any other literal won't compile, and any other Int panics in your code, before the call. So if the number comes from outside, check it with `Decimals.of(n)`, which returns none for the rest.
 
 A provisional answer prints with its mark, like any other, and a database won't take that. Renew your table, or look at `is_provisional` and send `without_mark()`, which is the text up to the `Z`. Some databases also refuse or move a second 60, though RFC 3339 allows it.
 
