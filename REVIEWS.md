@@ -1,0 +1,22 @@
+# Reviews
+
+## 2027-01-07, at 3998692
+**No bug was found.**
+
+### What was tried
+- About 1,150,000 calls of `parse`, `convert`, `elapsed`, `stamp` and `rfc3339`, on 7,200 generated tables, against a separate model in exact fractions. Every answer, its mark and every refusal's reason agreed. The tables had removed seconds, leap seconds on neighboring days, windows from 0 to 2^32 - 1 seconds, exceptions, the extreme offsets, and the years 0 and 9999. The times were at and beside window edges, midnights, the start, the expiry and rounding ties, in any zone, and about a fifth of the texts were then damaged.
+- About 200,000 unmarked answers and refusals, again under a newer table. None changed or gained a mark, except where an `elapsed` was given a text that had been read provisionally, and that the newer table refused.
+- A leap second and an exception on each of 3,652,425 days, shuffled, with 200,000 texts written (4 s). Also 500,000 smears, one leap second listed 3,000,000 times, and texts of 20 MB (each under 1 s).
+- README.md's example from another project, by `stet add`, the demo, and a sample of the ticket's cases.
+
+### For the owner to decide
+These use README.md's table unless they say otherwise.
+
+1. **Checking a stamp's label again drops its mark, and can leave it a second off.** `unix 1798761599.5 UTC later` is read as `2026-12-31T23:59:59.5 UTC (provisional)`. If a newer table has a leap second that day, `newer.instant(stale.label, stale.scale)` gives the same label unmarked, while `newer.parse` of the stamp gives `23:59:60.5`. `mjd 61405.75 UTC` is left 0.75 s off in the same way. README.md offers that call only for an observed label, but an Instant doesn't show whether it came from a stamp. Is a warning in README.md enough?
+2. **Provisional RFC 3339 text isn't RFC 3339.** This is the open question in NOTES.md. `2027-01-07T11:00:00Z` with 3 decimals prints as `2027-01-07T11:00:00.000Z (provisional)`. So an export that prints its answers works until the day that its table expires, and then a database refuses every row. Text from `without_mark()` has no sign of doubt.
+3. **A number of decimals outside 0 to 9 stops the caller.** `leaps.rfc3339(instant, n)` compiles with a plain Int, and panics if it's 10. Only `Decimals.of(n)` avoids that. Should it be a `Refusal`?
+4. **A malformed stamp gets advice for another form.** `unix 1483228800 utc` and `unix 1.1234567891 TAI` both print "expected a date, a time and a scale, as in 2016-12-31T23:59:60.5 UTC".
+
+Two gaps that the owner has already settled still give a wrong answer with no mark, as NOTES.md says:
+- `2026-06-27T23:00:00 smeared:cloud` is 23:00:00 UTC. It becomes 23:00:00.479166667 if a newer table has a leap second on 2026-06-28, smeared over the two days before it.
+- Take a clock that usually smears for 1,000 s after midnight, but smeared 2016-12-31 from noon to noon. With a table that starts on 2017-01-01, its 01:00:00 that day is 01:00:00 UTC. The true time is 00:59:59.541666667.
