@@ -102,10 +102,12 @@ On any other Unix stamp either word changes nothing, so one choice can serve a w
 A provisional answer prints with its mark, like any other, and a database won't take that. Renew your table, or look at `is_provisional` and send `without_mark()`, which is the text up to the `Z`. Some databases also refuse or move a second 60, though RFC 3339 allows it.
 
 ## Provisional answers
-An Instant, an Elapsed, a Stamp, an Rfc3339 and a Refusal each have `is_provisional`, and print "(provisional)" if it's set. It's set for civil and smeared times from the start of the expiry date on, and stays set on whatever is worked out from them. Uniform times alone never need it. To check an observed label again under a newer table, call `newer.instant(stale.label, stale.scale)`. To renew an answer, work it out again from the observation.
+An Instant, an Elapsed, a Stamp, an Rfc3339 and a Refusal each have `is_provisional`, and print "(provisional)" if it's set. It's set for civil and smeared times from the start of the expiry date on, and stays set on whatever is worked out from them. Uniform times alone never need it. To check an observed label again under a newer table, call `newer.instant(stale.label, stale.scale)`. To renew an answer, work it out again from the observation. A label that was read from a stamp is such an answer, so `parse` the stamp again. `instant` would drop the mark, and could leave it a second off.
 
 ## What's proved
 These hold for every table and instant. Most are in promises.stet, stamp_promises.stet and rfc3339_promises.stet, and the rest are on the calls themselves.
+
+No call panics. But making an argument that its type doesn't allow, such as 10 for `Decimals`, panics in your own code, since that's checked at run time.
 
 **Tables**
 - A table is accepted exactly if no leap second is before its start or shares a day, and each smear has a well-formed name of its own, has exceptions only for leap seconds, and has windows that last a second and don't overlap.
@@ -118,9 +120,8 @@ These hold for every table and instant. Most are in promises.stet, stamp_promise
 - The time between two UTC instants gains a second for each inserted one between them, and loses one for each removed one. Converting UTC to TAI adds your table's offset for that day. GPS and TT are 19 s behind and 32.184 s ahead of TAI.
 - `elapsed` accepts any two instants that `instant` does. On any scales, it gives the difference of their TAI labels.
 - Outside your windows, converting between a smeared scale and UTC leaves any label that both have alone. Inside one, the scale takes up the leap second evenly. It never jumps or stalls, and stays within a second of UTC.
-- No call panics, whatever its input.
 
-**Stamps**, as numbers and words. Their spelling is only tested.
+**Stamps.** These are about a stamp's number and words. Printing those as text, and finding them in a text, are only tested.
 - A stamp is written with the number that its form defines, and is marked or refused as its conversion is.
 - A stamp is read as the label that its form defines, and then accepted, marked or refused as that label is. The one exception is the last Unix second of a UTC day that gains one, which is ambiguous unless a word chooses.
 - A stamp that's written reads back, with the same table, as the same nanosecond with the same mark.
@@ -130,17 +131,19 @@ These hold for every table and instant. Most are in promises.stet, stamp_promise
 **RFC 3339**
 - The text has exactly the decimals that you asked for, and then its `Z`. With 0 there's no point.
 - With 9 decimals, the printed text reads back, with the same table, as the same nanosecond and mark that converting to UTC gives.
-- An instant is rounded to the nearest time with that many decimals, a half going later, and that's a time which existed. With the same decimals, a later instant never gets an earlier time. With fewer than 9, that the digits spell this time is only tested.
+- An instant is rounded to the nearest time that existed and has that many decimals, a half going later. With the same decimals, a later instant never gets an earlier time. With fewer than 9, printing the right digits for the rounded time is only tested.
 - It's refused just as its conversion is, or else only for rounding into the year 10000. It's marked exactly if its conversion is, or if the rounded time is past the expiry.
 
 **Provisional answers**
 - An Instant or an Elapsed is marked exactly if it comes from a marked instant or marked text, or involves a civil or smeared time past the expiry. A smeared time is also marked once any of its smear's windows could have opened for a leap second at the end of the expiry date.
-- Refusing a marked instant gives a marked refusal, unless its text is malformed. So does refusing to convert one that's past this table's expiry.
-- On every scale, a newer table accepts an unmarked instant, and gives the same label for an unmarked conversion and the same time for an unmarked `elapsed`. An unmarked refusal stays a refusal, unless it was for an unknown smear. Its reason stays too, except in `elapsed`.
-- If any text, stamp or not, was read unmarked, a newer table reads it as the same label. It writes an unmarked stamp with the same number and words. Their unmarked refusals keep their reasons, unless they were for an unknown smear.
-- A newer table rounds an unmarked RFC 3339 answer to the same time. An unmarked refusal keeps its reason, unless it was for an unknown smear.
+- A refusal is marked if the instant or text that it refuses was marked, unless the text is malformed. `convert` also marks its refusal of an instant that's past this table's expiry.
 
-A newer table is one with the same start and offset, and the same leap seconds and exceptions up to the old expiry. Each smear keeps its usual window, so if a clock changes its window, add an exception. One case is left out, and can change an unmarked answer: a new exception that opens more than a day before midnight, and sooner than any of that smear's old windows.
+**Newer tables.** A newer table has the same start and offset, and the same leap seconds and exceptions up to the old expiry. It keeps each smear and its usual window, so if a clock changes its window, add an exception.
+- On every scale, it accepts an instant that was accepted unmarked, and reads the same label from a text that was read unmarked.
+- It gives the same label for an unmarked conversion, the same time for an unmarked `elapsed`, the same number and words for an unmarked stamp, and the same rounded time for unmarked RFC 3339 text.
+- An unmarked refusal stays a refusal, unless it was for an unknown smear. Its reason stays too, except in `elapsed`.
+
+One case is left out, and can change an unmarked answer: a new exception that opens more than a day before midnight, and sooner than any of that smear's old windows.
 
 ## What's only tested
 - Which label and scale, or which stamp's number and words, a text is read as, and how anything is printed, apart from what's said above about RFC 3339. The other proofs about `parse` begin once it has them.
@@ -148,4 +151,4 @@ A newer table is one with the same start and offset, and the same leap seconds a
 - Which error or reason a refusal gives, apart from what's said above, and that `convert` refuses a valid instant only if the other scale is unknown or doesn't reach that far.
 - That an unmarked answer is still unmarked under a newer table.
 
-tests/model.tests also compares labels, stamps, RFC 3339 text, elapsed times and marks with a slow model, on generated tables. No rule is left to a check at run time.
+tests/model.tests also compares labels, stamps, RFC 3339 text, elapsed times and marks with a slow model, on generated tables.
