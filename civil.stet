@@ -44,6 +44,8 @@ fn Era.first_second(self) -> Int { @first_day * seconds_per_day + @offset }
 pub type Calendar { pub readonly eras: List<Era> } where eras.size > 0
   claim are_in_order(@eras)
   claim every i in 1..@eras.size { @eras[i].offset != @eras[i - 1].offset }
+  // Real leap seconds end a month, so one that ends a first has been dated a day late.
+  claim every i in 1..@eras.size { @eras[i].leap_date().day != 1 }
 
 // Each era begins at least a day after the one before, and changes the offset by at most a second.
 spec fn are_in_order(eras: [Era]) -> Bool {

@@ -61,6 +61,7 @@ pub fn LeapTable.new(
   }
 
   claim if succeeds { result.has_smears(smears) }
+  claim if leaps.any(leap => leap.date.day == 1) { fails _ }
   claim succeeds
     == (Calendar.new(start, tai_minus_utc, leaps) returns made and smearing.are_valid(smears, made))
 

@@ -106,6 +106,17 @@ pub proof fn only_real_labels_are_accepted(
     == (label.day >= start.day_number() and label.nanos < (86_400 + leap) * 1_000_000_000)
 }
 
+// The published list gives a new offset for the first of a month. No table, however it was made,
+// lets that day end with a leap second, and so starts the offset a day late.
+pub proof fn months_begin_with_a_plain_day(leaps: LeapTable, label: Label) {
+  require label.date().day == 1, label.day >= leaps.calendar.first_day()
+
+  claim (leaps.instant(label, :utc) returns _) == (label.nanos < 86_400 * 1_000_000_000)
+
+  civil.steps_begin_eras(leaps.calendar)
+  prove leaps.calendar.step_on(label.day) == 0
+}
+
 // A uniform scale has every label but a second 60, whatever the table.
 pub proof fn uniform_labels_are_accepted(leaps: LeapTable, label: Label, scale: Scale) {
   require scale is :tai | :gps | :tt

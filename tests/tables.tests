@@ -1,6 +1,7 @@
 // Which tables are accepted, and how the published leap-seconds.list becomes one.
 
-import leaptime { Leap, LeapTable, Smear, noon_to_noon }
+import leaptime { Adjustment, Label, Leap, LeapTable, Smear, noon_to_noon }
+import time { Date, DayNumber }
 import ./history { date, leap_dates }
 
 fn inserted(day: Str) -> Leap { Leap { date: date(day) } }
@@ -46,4 +47,48 @@ test "the published list's first row isn't a leap second" {
 test "a leap second may be rehearsed on another day, and a table may start and expire on a first" {
   leaps = table_from_2015([inserted("2017-01-02")], expires: "2026-07-01")
   expect in_tai(leaps, "2017-01-02T23:59:60Z") == "2017-01-03T00:00:36 TAI"
+}
+
+type Months = Int where 1 <= it <= 30
+type StartYear = Int where 0 <= it <= 9000
+
+// A later row of a made-up list, and whether its date was copied as it stands.
+data Row { months_later: Months, adjustment: Adjustment, is_copied: Bool }
+type Rows = List<Row> where it.size <= 30
+
+fn offset_at_noon(leaps: LeapTable, day: DayNumber) -> i128 {
+  noon = Label { day, nanos: 43_200 * 1_000_000_000 }
+  (leaps.convert(leaps.instant(noon, :utc), :tai).label.count() - noon.count()) / 1_000_000_000
+}
+
+test "a table from a list gives each row's offset from its date, or names a date that was copied" (
+  year: StartYear,
+  rows: Rows,
+  is_first_copied: Bool,
+  expires: Date,
+) {
+  start = Date { year, month: 1, day: 1 }
+  var published: List<(Date, Int)> = [(start, 10)]
+  var listed: List<Leap> = if is_first_copied { [Leap { date: start }] } else { [] }
+  var copied = listed.map(leap => leap.date)
+  for row in rows {
+    (previous, offset) = published[published.size - 1]
+    first = previous.plus_months(row.months_later) else panic("it's before 9999")
+    eve = Date.from_day_number(first.day_number() - 1)
+    published.push((first, offset + row.adjustment.seconds))
+    listed.push(Leap { date: if row.is_copied { first } else { eve }, adjustment: row.adjustment })
+    if row.is_copied { copied.push(first) }
+  }
+
+  leaps = LeapTable.new(start, 10, listed, expires) catch e {
+    expect copied.any(day => "{e}" == day_late_message("{day}"))
+    return
+  }
+
+  for at, (first, offset) in published {
+    expect offset_at_noon(leaps, first.day_number()) == offset
+    if at > 0 {
+      expect offset_at_noon(leaps, first.day_number() - 1) == published[at - 1].1
+    }
+  }
 }
