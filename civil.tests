@@ -45,9 +45,9 @@ test "a day can't have two leap seconds" {
 
 test "a day has a leap second only if one is listed, even the first day" {
   leaps = [
-    Leap { date: date("1970-01-01") },
-    Leap { date: date("1970-01-03"), adjustment: :removed },
+    Leap { date: date("1970-01-02") },
+    Leap { date: date("1970-01-04"), adjustment: :removed },
   ]
-  calendar = Calendar.new(date("1970-01-01"), 10, leaps)
-  expect [-1, 0, 1, 2, 3].filter(day => calendar.has_leap_on(Date.from_day_number(day))) == [0, 2]
+  calendar = Calendar.new(date("1970-01-02"), 10, leaps)
+  expect [0, 1, 2, 3, 4].filter(day => calendar.has_leap_on(Date.from_day_number(day))) == [1, 3]
 }

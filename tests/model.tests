@@ -1,4 +1,4 @@
-// Compares the package with a slow model, on made-up tables that start on 1970-01-01.
+// Compares the package with a slow model, on made-up tables that start on 1970-01-02.
 
 import leaptime { Decimals, Instant, Label, Leap, LeapTable, Scale, Smear, StampForm, Window }
 import time { Date }
@@ -6,8 +6,13 @@ import time { Date }
 const second = 1_000_000_000
 const day = 86_400 * second
 
+// Days are numbered from 1970-01-01. A table starts a day later, so that its first day can have a
+// leap second.
+const first_day = 1
+const last_day = first_day + 7
+
 type Step = Int where -1 <= it <= 1
-type DayIndex = Int where 0 <= it <= 7
+type DayIndex = Int where first_day <= it <= last_day
 
 table Shape    | before: u32 | after: u32 {
   noon_to_noon | 43_200      | 43_200
@@ -32,35 +37,38 @@ const scales: List<Scale> = [:tai, :gps, :tt, :utc, :smeared("s"), :smeared("oth
 
 fn date(index: Int) -> Date { Date.from_day_number(index) }
 
+fn World.end_of(self, index: Int) -> DayEnd { @ends.get(index - first_day) else DayEnd {} }
+
 fn World.leap_days(self) -> List<Int> {
-  List.filled_by(@ends.size, i => i).filter(i => @ends[i].step != 0)
+  List.filled_by(@ends.size, i => first_day + i).filter(i => @end_of(i).step != 0)
 }
 
 // Returns the window that a smear has, or would have, for a leap second at the end of a day.
 fn World.shape_on(self, name: Str, index: Int) -> Shape {
   if name == "other" { return :early }
-  if @ends.get(index) is some(end) and end.step != 0 { end.exception else @shape } else { @shape }
+  end = @end_of(index)
+  if end.step != 0 { end.exception else @shape } else { @shape }
 }
 
 // Returns all of a smear's windows, including its usual one.
 fn World.shapes(self, name: Str) -> List<Shape> {
-  List.filled_by(@ends.size + 1, i => @shape_on(name, i))
+  List.filled_by(@ends.size + 1, i => @shape_on(name, first_day + i))
 }
 
 // Returns none if two windows would overlap, and checks that the package thinks so too.
 fn World.build(self) -> LeapTable? {
   days = @leap_days().reversed()
   leaps = days.map(i => {
-    Leap { date: date(i), adjustment: if @ends[i].step > 0 { :inserted } else { :removed } }
+    Leap { date: date(i), adjustment: if @end_of(i).step > 0 { :inserted } else { :removed } }
   })
 
   exceptions =
-    Map.of_pairs(days.filter_map(i => some((date(i), (try @ends[i].exception).window()))))
+    Map.of_pairs(days.filter_map(i => some((date(i), (try @end_of(i).exception).window()))))
   has_overlap = days.any(a => days.any(b => {
     0 < (b - a) * 86_400 < @shape_on("s", a).after + @shape_on("s", b).before
   }))
 
-  built = LeapTable.new(date(0), @offset, leaps, date(@expires), [
+  built = LeapTable.new(date(first_day), @offset, leaps, date(@expires), [
     Smear { name: "s", window: @shape.window(), exceptions },
     Smear { name: "other", window: Shape.early.window() },
   ]) catch _ {
@@ -72,17 +80,17 @@ fn World.build(self) -> LeapTable? {
   built
 }
 
-fn World.day_length(self, index: Int) -> Int {
-  day + if index < @ends.size { @ends[index].step * second } else { 0 }
-}
+fn World.day_length(self, index: Int) -> Int { day + @end_of(index).step * second }
 
 // Returns when a smear's usual window would have closed for a leap second just before the table.
-fn World.first_shown(self, name: Str) -> Int { Int(@shape_on(name, -1).after) * second }
+fn World.first_shown(self, name: Str) -> Int {
+  first_day * day + Int(@shape_on(name, first_day - 1).after) * second
+}
 
 // Returns the label's TAI nanoseconds, or none if the table shouldn't accept it.
 fn World.tai(self, label: Label, scale: Scale) -> Int? {
   if scale == :utc {
-    if label.day < 0 or label.nanos >= @day_length(label.day) { return none }
+    if label.day < first_day or label.nanos >= @day_length(label.day) { return none }
     return Int(@offset) * second
       + List.filled_by(label.day, i => @day_length(i)).sum()
       + label.nanos
@@ -101,11 +109,11 @@ fn World.tai(self, label: Label, scale: Scale) -> Int? {
 // Adds as much of each leap second as the clock has taken up.
 fn World.unsmeared(self, name: Str, shown: Int) -> Int {
   var total = shown + Int(@offset) * second
-  for index, end in @ends {
+  for index in @leap_days() {
     shape = @shape_on(name, index)
     length = Int(shape.before + shape.after)
     start = (index + 1) * day - Int(shape.before) * second
-    total += (end.step * (shown - start).clamp(0, length * second)).ceil_div(length)
+    total += (@end_of(index).step * (shown - start).clamp(0, length * second)).ceil_div(length)
   }
 
   total
@@ -139,7 +147,7 @@ fn Probe.labels(self, world: World) -> List<Label> {
       :anywhere(n) => Int(n)
     }
 
-    for index in 0..=7 {
+    for index in 0..=last_day {
       count = index * day + seconds * second + Int(@fraction else 0) * 15_259 + @nanos
       labels.push_unique(Label { day: count.floor_div(day), nanos: count.floor_mod(day) })
       labels.push_unique(Label { day: index - 1, nanos: day + count.floor_mod(second) })
@@ -166,7 +174,7 @@ fn check_conversion(world: World, leaps: LeapTable, label: Label, from: Scale, t
     first_tai = if to is :smeared(name) {
       some(world.unsmeared(name, world.first_shown(name)))
     } else {
-      world.tai(Label { day: 0, nanos: 0 }, :utc)
+      world.tai(Label { day: first_day, nanos: 0 }, :utc)
     }
 
     expect e.reason == :before_table and to is :utc | :smeared(_)
@@ -199,14 +207,14 @@ test "conversions agree with the model" (world: World, probe: Probe) {
 fn World.renewed(self, news: DayEnds) -> World {
   known = @shapes("s")
   ends = List.filled_by(6, i => {
-    if i < @expires { return @ends.get(i) else DayEnd {} }
+    if first_day + i < @expires { return @ends.get(i) else DayEnd {} }
     end = news.get(i) else DayEnd {}
     is_foreseen = end.exception is some(new)
       and (new.before <= 86_400 or known.any(shape => shape.before >= new.before))
     if is_foreseen { end } else { DayEnd { step: end.step } }
   })
 
-  World { ..self, ends, expires: 7 }
+  World { ..self, ends, expires: last_day }
 }
 
 fn outcome(leaps: LeapTable, label: Label, from: Scale, to: Scale) -> Text {
@@ -261,7 +269,7 @@ fn decimal_text(units: i128, decimals: Int) -> Text {
 }
 
 fn World.length_on(self, index: Int, scale: Scale) -> Int {
-  if scale == :utc and index >= 0 { @day_length(index) } else { day }
+  if scale == :utc { @day_length(index) } else { day }
 }
 
 // Returns the labels that a scale showed at one Unix time, in order.
@@ -357,7 +365,7 @@ fn Share.mjd(self, index: Int) -> i128 { (index + 40_587) * whole_day + @parts()
 
 test "stamps in days are read as the model says" (world: World, share: Share) {
   leaps = world.build() else return
-  for index in -2..=7 {
+  for index in -2..=last_day {
     for scale in scales {
       length = world.length_on(index, scale)
       nanos = Int(share.parts().mul_div(length, whole_day, :half_up) else panic("it fits"))
