@@ -15,6 +15,7 @@
 9. A newer table never changes an unmarked stamp, read or written, within the limit that README.md gives.
 10. RFC 3339 text always has exactly the number of decimals that I asked for.
 11. With 9 decimals, it reads back, with the same table, as the same nanosecond that converting to UTC gives.
+12. A table with a leap second dated the first of a month is never accepted.
 
 ## Rules that the owner has settled
 - The expiry date is itself past the expiry. A table expires at the UTC midnight that begins that date, as the published leap-seconds.list does.
@@ -29,7 +30,8 @@
 
 ## Other rules
 - Civil time begins at the table's start. Only whole leap seconds are covered, so a real table starts in 1972 or later.
-- A leap second may end any day, but only one a day, and none before the start. One on or after the expiry date is a guess, which is used and marked.
+- A leap second may end any day but the first of a month, with only one a day, and none before the start. One on or after the expiry date is a guess, which is used and marked.
+- A table with several faults is refused for any one of them.
 - A smeared scale begins as long after the table's start as its usual window reaches past midnight, since it might be finishing a leap second that the table doesn't have.
 - If a smear's windows begin more than a day before midnight, it turns provisional before the expiry: at the earliest time that it could begin on a leap second at the end of the expiry date.
 - A smear applies to every leap second in the table. Its windows may touch but not overlap, and each has to last at least a second, both on the clock and in real time.
@@ -40,7 +42,8 @@
 - If `elapsed` would refuse both instants, it gives the first one's refusal.
 - An instant is checked again by each table that it's given to.
 - Text with neither a scale nor a zone is refused, and so is a fraction finer than a nanosecond. A zone is taken off as it's read, and isn't printed.
-- A date or time that no table could accept, such as February 30 or a second 60 that isn't at 23:59 once its zone is off, is refused as malformed.
+- A date or time that no calendar or clock has, such as February 30 or a second 60 that isn't at 23:59 once its zone is off, is refused as malformed.
+- Reading a time treats the first of a month like any day with no leap second. Its 23:59:60 is refused as no such label, and is marked past the expiry, though no newer table could list it.
 - A stamp's words are case-sensitive. Its numbers may have leading zeros, and `-0` is 0 wherever a minus is allowed.
 - A stamp that's outside the years 0 to 9999 is out of range even if its smear is unknown. A week's seconds from 604,800 up are malformed, however many digits they have.
 - A refusal as out of range is marked if a leap second past the expiry could bring the stamp into range. That only happens to UTC days that are half a nanosecond short of the year 10000.

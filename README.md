@@ -34,6 +34,19 @@ fn main() {
 
 demo/main.stet is a longer program, which has every leap second from 1972 to 2016, and sorts log lines from several clocks.
 
+## Making a table from leap-seconds.list
+The published list dates each leap second by the day after it, so don't copy its dates as they stand. Its first row gives the table's start and its offset, and each later row gives a leap second on the day before.
+
+| Row | Its offset | In your table |
+|-|-|-|
+| `1 Jan 1972`, the first | 10 | `start` is 1972-01-01, and `tai_minus_utc` is 10. It isn't a leap second |
+| `1 Jul 1972` | 11 | A `Leap` on 1972-06-30 |
+| `1 Jan 2017` | 37 | A `Leap` on 2016-12-31 |
+
+A row whose offset is less than the one before would give a removed second. The list's expiry date is `expires` as it stands.
+
+Real leap seconds end a month, so `LeapTable.new` refuses one that's dated the first of a month, even a removed one or a guess past the expiry. It fails with the `LeapError` `:first_of_month(date)`, and never moves the date for you. You can rehearse a leap second on any other day, and a table may start or expire on a first.
+
 ## Scales
 | Scale | In text | What it is |
 |-|-|-|
@@ -110,7 +123,8 @@ These hold for every table and instant. Most are in promises.stet, stamp_promise
 No call panics. But making an argument that its type doesn't allow, such as 10 for `Decimals`, panics in your own code, since that's checked at run time.
 
 **Tables**
-- A table is accepted exactly if no leap second is before its start or shares a day, and each smear has a well-formed name of its own, has exceptions only for leap seconds, and has windows that last a second and don't overlap.
+- A table is accepted exactly if no leap second is before its start, is dated the first of a month or shares a day, and each smear has a well-formed name of its own, has exceptions only for leap seconds, and has windows that last a second and don't overlap.
+- So no table accepts a second 60 on the first of a month, or removes that day's last second.
 - An accepted table has just your leap seconds and smears, and each smear's name leads to the windows that you gave it.
 
 **Labels and conversions**

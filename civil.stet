@@ -14,15 +14,19 @@ pub table Adjustment | seconds: Int {
 claim Adjustment.inserted.seconds == 1 and Adjustment.removed.seconds == -1
 
 // A leap second at the end of this UTC date. Either 23:59:60 is inserted, or 23:59:59 is removed.
+// The date can't be the first of a month, since leap-seconds.list gives the day after.
 pub data Leap { date: Date, adjustment: Adjustment = :inserted }
 
-pub type LeapError = before_start(Date) | listed_twice(Date)
+pub type LeapError = before_start(Date) | listed_twice(Date) | first_of_month(Date)
 
 LeapError is Shown {
   fn text(self) -> Text {
     match self {
       :before_start(date) => "the leap second on {date} is before the table's start"
       :listed_twice(date) => "{date} has more than one leap second"
+      :first_of_month(date) => "the leap second on {date} is dated the first of a month, but a "
+        + "leap second takes the date of the day that it ends, which is the day before the "
+        + "published list's"
     }
   }
 }
@@ -67,9 +71,10 @@ pub spec fn net_before(leaps: [Leap], day: Int) -> Int {
   leaps.sum(leap => if leap.date.day_number() < day { leap.adjustment.seconds } else { 0 })
 }
 
-// No leap second is before the start, and no two end the same day.
+// No leap second is before the start or on the first of a month, and no two end the same day.
 pub spec fn are_valid(leaps: [Leap], start: Date) -> Bool {
   (every leap in leaps { leap.date.day_number() >= start.day_number() })
+    and (every leap in leaps { leap.date.day != 1 })
     and every j in 0..leaps.size {
       every i in 0..j { leaps[i].date.day_number() != leaps[j].date.day_number() }
     }
@@ -109,6 +114,7 @@ pub fn Calendar.new(start: Date, offset: i32, leaps: [Leap]) -> Calendar fails L
 
     day = leap.date.day_number()
     previous = eras[eras.size - 1]
+    if leap.date.day == 1 { fail :first_of_month(leap.date) }
     if day < first_day { fail :before_start(leap.date) }
     if day < previous.first_day { fail :listed_twice(leap.date) }
     eras.push(Era { first_day: day + 1, offset: previous.offset + leap.adjustment.seconds })

@@ -1,7 +1,7 @@
 // Uses the largest table that there can be, which has a leap second on every day of the years 0 to
 // 9999 but the first of each month, and a smear whose windows touch.
 
-import leaptime { Label, Leap, LeapTable, Smear, StampForm }
+import leaptime { Label, Leap, LeapError, LeapTable, Smear, StampForm }
 import time { Date }
 
 const first_day = -719_528
@@ -16,12 +16,25 @@ fn reason_for(leaps: LeapTable, text: Str) -> Text {
   "{leaps.parse(text)}" catch e { e.reason.name }
 }
 
+fn is_refused_for(first: Date, start: Date, listed: [Leap]) -> Bool {
+  _ = LeapTable.new(start, 0, listed, expires: start) catch e {
+    return e is LeapError(error) and error == :first_of_month(first)
+  }
+
+  false
+}
+
 fn main() {
   daily = List.filled_by(days, i => Leap { date: Date.from_day_number(first_day + days - 1 - i) })
   listed = daily.filter(leap => leap.date.day != 1)
   (start, end) = (daily[days - 1].date, daily[0].date)
   smear = Smear { name: "noon", window: leaptime.noon_to_noon }
   leaps = LeapTable.new(start, 0, listed, expires: end, smears: [smear])
+  last_first = Date { ..end, day: 1 }
+  check(
+    is_refused_for(last_first, start, listed + [Leap { date: last_first }]),
+    "one first among them all is refused",
+  )
 
   span = leaps.elapsed(leaps.parse("0000-01-01T00:00:00Z"), leaps.parse("9999-12-31T23:59:60Z"))
   seconds = i128(days) * 86_401 - months - 1
