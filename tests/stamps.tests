@@ -214,6 +214,24 @@ test "text that isn't quite a stamp is malformed" {
   expect refusal(text) == (:malformed, false)
 }
 
+test "a malformed text's refusal shows stamps as well as a time" {
+  text = each("unix 1483228800 utc", "unix 1.1234567891 TAI", "week 1930 0 TAI", "2016-12-31 noon")
+  expect (sample_table().parse(text) fails error)
+    and error.reason == :malformed
+    and "{error}"
+      == "expected a time and a scale, as in 2016-12-31T23:59:60.5 UTC, or a stamp, as in "
+        + "unix 1483228800.25 UTC, week 1930 17.5 GPS, mjd 57753.75 TT or jd 2457754.25 TT, "
+        + "with at most 9 decimals of a second"
+}
+
+test "those examples are all read" {
+  expect read_as("2016-12-31T23:59:60.5 UTC") == "2016-12-31T23:59:60.5 UTC"
+  expect read_as("unix 1483228800.25 UTC") == "2017-01-01T00:00:00.25 UTC"
+  expect read_as("week 1930 17.5 GPS") == "2017-01-01T00:00:17.5 GPS"
+  expect read_as("mjd 57753.75 TT") == "2016-12-31T18:00:00 TT"
+  expect read_as("jd 2457754.25 TT") == "2016-12-31T18:00:00 TT"
+}
+
 test "an ambiguous stamp's refusal says how to choose" {
   expect "{Refusal { reason: :ambiguous }}"
     == "that Unix second was repeated, so it needs earlier or later after its scale"
