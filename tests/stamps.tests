@@ -232,6 +232,30 @@ test "those examples are all read" {
   expect read_as("jd 2457754.25 TT") == "2016-12-31T18:00:00 TT"
 }
 
+// Returns each run of up to four words in a message that the table reads.
+fn examples_in(message: Str) -> List<Text> {
+  words = message.replace(",", "").words().map(word => "{word}")
+  var runs = List<Text>()
+  for from in 0..words.size {
+    for size in 1..=4 { runs.push(words[from..].first_items(size).join(" ")) }
+  }
+
+  runs.filter(run => refusal(run) is none)
+}
+
+test "a stamp with a slip is shown one of its own form that can be read" (
+  label: Label,
+  form: StampForm,
+) {
+  leaps = sample_table()
+  instant = leaps.instant(label, :gps) catch _ { return }
+  stamp = "{leaps.stamp(instant, form)}"
+  for slip in [stamp.lower_ascii(), stamp.replace(" ", "  "), "{stamp.trim_suffix(" GPS")}"] {
+    expect (leaps.parse(slip) fails error)
+      and examples_in("{error}").any(example => written(example, form) == example)
+  }
+}
+
 test "an ambiguous stamp's refusal says how to choose" {
   expect "{Refusal { reason: :ambiguous }}"
     == "that Unix second was repeated, so it needs earlier or later after its scale"
