@@ -44,6 +44,7 @@
 - Text with neither a scale nor a zone is refused, and so is a fraction finer than a nanosecond. A zone is taken off as it's read, and isn't printed.
 - A date or time that no calendar or clock has, such as February 30 or a second 60 that isn't at 23:59 once its zone is off, is refused as malformed.
 - Reading a time treats the first of a month like any day with no leap second. Its 23:59:60 is refused as no such label, and is marked past the expiry, though no newer table could list it.
+- Every malformed text gets one message, which has a readable example of a time and of each form of stamp.
 - A stamp's words are case-sensitive. Its numbers may have leading zeros, and `-0` is 0 wherever a minus is allowed.
 - A stamp that's outside the years 0 to 9999 is out of range even if its smear is unknown. A week's seconds from 604,800 up are malformed, however many digits they have.
 - A refusal as out of range is marked if a leap second past the expiry could bring the stamp into range. That only happens to UTC days that are half a nanosecond short of the year 10000.

@@ -83,5 +83,7 @@ test "an error says what was wrong" {
   expect "{SmearError { name: "a", problem: :name_taken }}" == `the smear "a" is listed twice`
   expect "{Refusal { reason: :out_of_range }}" == "the time is outside the years 0 to 9999"
   expect "{Refusal { reason: :malformed }}"
-    == "expected a date, a time and a scale, as in 2016-12-31T23:59:60.5 UTC"
+    == "expected a time and a scale, as in 2016-12-31T23:59:60.5 UTC, or a stamp, as in "
+      + "unix 1483228800.25 UTC, week 1930 17.5 GPS, mjd 57753.75 TT or jd 2457754.25 TT, "
+      + "with at most 9 decimals of a second"
 }
