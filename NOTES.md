@@ -27,9 +27,10 @@
 - A smear is linear.
 - The last Unix second of a day past the expiry isn't ambiguous if the table lists no leap second for it. It's read as 23:59:59, even with `later`, and is marked provisional, since a newer table may find that it was repeated.
 - A stamp in days is judged after it's rounded, so one that rounds up to midnight is accepted or refused as that midnight is. A UTC day before the table's start is taken to have 86,400 seconds for that.
+- A table is the caller's word, even if it starts before 1972, when UTC didn't move in whole seconds. Those answers follow the table, and aren't historical or marked.
 
 ## Other rules
-- Civil time begins at the table's start. Only whole leap seconds are covered, so a real table starts in 1972 or later.
+- Civil time begins at the table's start.
 - A leap second may end any day but the first of a month, with only one a day, and none before the start. One on or after the expiry date is a guess, which is used and marked.
 - A table with several faults is refused for any one of them.
 - A smeared scale begins as long after the table's start as its usual window reaches past midnight, since it might be finishing a leap second that the table doesn't have.

@@ -47,6 +47,8 @@ A row whose offset is less than the one before would give a removed second. The 
 
 Real leap seconds end a month, so `LeapTable.new` refuses one that's dated the first of a month, even a removed one or a guess past the expiry. It fails with the `LeapError` `:first_of_month(date)`, and never moves the date for you. You can rehearse a leap second on any other day, and a table may start or expire on a first.
 
+A table may start before 1972, but UTC didn't move in whole seconds then. So those answers follow your table, aren't historical, and have no mark. With a start of 1970-01-01 at 10 seconds, `unix 0 UTC` converts to `1970-01-01T00:00:10 TAI`, though UTC was about 8 seconds behind TAI.
+
 ## Scales
 | Scale | In text | What it is |
 |-|-|-|

@@ -49,6 +49,11 @@ test "a leap second may be rehearsed on another day, and a table may start and e
   expect in_tai(leaps, "2017-01-02T23:59:60Z") == "2017-01-03T00:00:36 TAI"
 }
 
+test "a table is taken at its word before 1972" {
+  leaps = LeapTable.new(date("1970-01-01"), 10, [inserted("2016-12-31")], date("2026-06-28"))
+  expect in_tai(leaps, "unix 0 UTC") == "1970-01-01T00:00:10 TAI"
+}
+
 type Months = Int where 1 <= it <= 30
 type StartYear = Int where 0 <= it <= 9000
 
