@@ -28,6 +28,7 @@
 - The last Unix second of a day past the expiry isn't ambiguous if the table lists no leap second for it. It's read as 23:59:59, even with `later`, and is marked provisional, since a newer table may find that it was repeated.
 - A stamp in days is judged after it's rounded, so one that rounds up to midnight is accepted or refused as that midnight is. A UTC day before the table's start is taken to have 86,400 seconds for that.
 - A table is the caller's word, even if it starts before 1972, when UTC didn't move in whole seconds. Those answers follow the table, and aren't historical or marked.
+- Rule 2 is about one conversion. Roundings add up over a trip through several smears, which can put an instant before one that it followed, so a caller converts from the original observation each time.
 
 ## Other rules
 - Civil time begins at the table's start.

@@ -62,6 +62,8 @@ A `Leap` has the date that ends with the leap second, and `adjustment: :removed`
 
 A smeared scale begins once its usual window would have closed for a leap second just before the table's start. If the clock used a longer window for such a leap second, its first hours can be off by up to a second, with no mark. To avoid that, start the table early enough to list that leap second and its exception.
 
+Convert from the original observation each time, and not from an earlier answer. A conversion to a smeared scale can be a nanosecond early, and those roundings add up. A trip through two smears and back can end 2 nanoseconds early, and so before an instant that it had followed.
+
 ## Calls
 | Call | What it does |
 |-|-|
@@ -132,7 +134,7 @@ No call panics. But making an argument that its type doesn't allow, such as 10 f
 **Labels and conversions**
 - `instant` accepts a UTC label exactly if it existed, going by your table's start and leap seconds. It accepts any uniform or smeared label but a second 60, except that a smeared scale begins late, by as long as its usual window reaches past midnight.
 - If a conversion between uniform or civil scales succeeds, then so does converting back, and it gives the same label to the nanosecond.
-- No conversion reverses the order of two instants, whatever their scales. A conversion to a smeared scale can be a nanosecond early, so two instants may tie.
+- No single conversion reverses the order of two instants, whatever their scales. A conversion to a smeared scale can be a nanosecond early, so two instants may tie.
 - The time between two UTC instants gains a second for each inserted one between them, and loses one for each removed one. Converting UTC to TAI adds your table's offset for that day. GPS and TT are 19 s behind and 32.184 s ahead of TAI.
 - `elapsed` accepts any two instants that `instant` does. On any scales, it gives the difference of their TAI labels.
 - Outside your windows, converting between a smeared scale and UTC leaves any label that both have alone. Inside one, the scale takes up the leap second evenly. It never jumps or stalls, and stays within a second of UTC.

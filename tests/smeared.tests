@@ -77,6 +77,20 @@ test "a clock may have used another window for one leap second" {
     == "2016-12-31T18:00:00.25 UTC"
 }
 
+test "roundings add up from smear to smear, but not from the original observation" {
+  leaps = table_with([
+    Smear { name: "cloud", window: noon_to_noon },
+    Smear { name: "other", window: Window { seconds_before: 36_000, seconds_after: 36_000 } },
+  ])
+
+  observed = leaps.parse("2016-12-31T23:50:03.2875615 UTC")
+  chained = leaps.convert(leaps.convert(observed, :smeared("cloud")), :smeared("other"))
+  expect "{leaps.convert(chained, :utc)}" == "2016-12-31T23:50:03.287561498 UTC"
+
+  direct = leaps.convert(observed, :smeared(each("cloud", "other")))
+  expect 0 <= leaps.elapsed(direct, observed).nanos <= 1
+}
+
 test "an exception may be for a leap second on the table's first day" {
   day = date("2016-12-31")
   exceptions = Map.of_pairs([(day, Window { seconds_before: 1000, seconds_after: 0 })])
