@@ -1,7 +1,7 @@
 # Notes
 
 ## Open questions about the spec
-- **How should RFC 3339 text show that it's provisional?** The form ends at its `Z`, but rule 5 has every answer past the expiry marked. Here the rule wins, so such an answer prints with ` (provisional)` after the `Z`, which a database won't take. It also has `is_provisional`, and a caller who accepts the risk gets the bare text from `without_mark()`.
+None.
 
 ## Rules that must always hold
 1. If I convert between uniform and civil time and back, I get the same nanosecond.
@@ -29,6 +29,9 @@
 - A stamp in days is judged after it's rounded, so one that rounds up to midnight is accepted or refused as that midnight is. A UTC day before the table's start is taken to have 86,400 seconds for that.
 - A table is the caller's word, even if it starts before 1972, when UTC didn't move in whole seconds. Those answers follow the table, and aren't historical or marked.
 - Rule 2 is about one conversion. Roundings add up over a trip through several smears, which can put an instant before one that it followed, so a caller converts from the original observation each time.
+- Provisional RFC 3339 text prints its mark after the `Z`, and a caller may ask for the bare text, with `without_mark()`.
+- A number of decimals outside 0 to 9 is the caller's error, and isn't a refusal.
+- A label that a caller tags again counts as observed, so README.md's warning about labels read from stamps is enough.
 
 ## Other rules
 - Civil time begins at the table's start.

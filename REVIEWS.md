@@ -1,5 +1,7 @@
 # Reviews
 
+The owner has since decided questions 1 to 7 below, and NOTES.md has the rules.
+
 ## 2027-01-07, at 3998692
 **No bug was found.**
 
