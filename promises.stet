@@ -113,7 +113,6 @@ pub proof fn months_begin_with_a_plain_day(leaps: LeapTable, label: Label) {
 
   claim (leaps.instant(label, :utc) returns _) == (label.nanos < 86_400 * 1_000_000_000)
 
-  civil.steps_begin_eras(leaps.calendar)
   prove leaps.calendar.step_on(label.day) == 0
 }
 
