@@ -159,6 +159,14 @@ pub spec fn Calendar.has_just(self, leaps: [Leap]) -> Bool {
     }
 }
 
+// The calendars begin on the same day, and have the same offset on each day from then to `expires`.
+// So they have the same leap seconds before that date.
+pub spec fn Calendar.agrees_with(self, older: Calendar, expires: Date) -> Bool {
+  @first_day() == older.first_day() and every day: Day {
+    if @first_day() <= day <= expires.day_number() { @offset_on(day) == older.offset_on(day) }
+  }
+}
+
 pub fn Calendar.has_leap_on(self, date: Date) -> Bool {
   claim result == (@step_on(date.day_number()) != 0)
 

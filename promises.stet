@@ -171,17 +171,19 @@ pub proof fn tai_is_utc_plus_offset(
 }
 
 // The two tables have the same start, and the same leap seconds before the older one's expiry.
+// Their smears may differ in any way.
 pub spec fn LeapTable.agrees_with(self, older: LeapTable) -> Bool {
-  @calendar.first_day() == older.calendar.first_day() and every day: civil.Day {
-    if @calendar.first_day() <= day <= older.expires.day_number() {
-      @calendar.offset_on(day) == older.calendar.offset_on(day)
-    }
-  }
+  @calendar.agrees_with(older.calendar, older.expires)
 }
 
-// Whatever leap seconds are announced later, an unmarked conversion between uniform and civil time
-// gives the same label.
-pub proof fn firm_conversion_stands(older: LeapTable, newer: LeapTable, start: Instant, to: Scale) {
+// Between uniform and civil scales, an unmarked conversion gives the same label even if the newer
+// table doesn't keep the smears, and so only agrees with the older one.
+pub proof fn conversion_stands_whatever_the_smears(
+  older: LeapTable,
+  newer: LeapTable,
+  start: Instant,
+  to: Scale,
+) {
   require newer.agrees_with(older), start.scale is not :smeared(_), to is not :smeared(_)
 
   claim if older.convert(start, to) returns answer and not answer.is_provisional {
@@ -194,7 +196,12 @@ pub proof fn firm_conversion_stands(older: LeapTable, newer: LeapTable, start: I
 }
 
 // The same goes for an unmarked elapsed time.
-pub proof fn firm_elapsed_time_stands(older: LeapTable, newer: LeapTable, a: Instant, b: Instant) {
+pub proof fn elapsed_time_stands_whatever_the_smears(
+  older: LeapTable,
+  newer: LeapTable,
+  a: Instant,
+  b: Instant,
+) {
   require newer.agrees_with(older), a.scale is not :smeared(_), b.scale is not :smeared(_)
 
   claim if older.elapsed(a, b) returns span and not span.is_provisional {
@@ -370,12 +377,14 @@ pub proof fn smear_never_stalls(leaps: LeapTable, a: Instant, b: Instant) {
   }
 }
 
-// This table, made with `smears`, is a later edition of `older`: it begins alike, has the same leap
-// seconds before the old expiry, and has each of the old smears. It may have more.
+// This table, made with `smears`, is a later edition of `older`: it agrees with it, begins at the
+// same offset, and has each of the old smears. It may have more. Agreeing says nothing of the first
+// offset if `older` expires before its start.
 pub spec fn LeapTable.renews(self, smears: [Smear], older: LeapTable, old_smears: [Smear]) -> Bool {
-  @has_smears(smears)
+  @agrees_with(older)
+    and @calendar.eras[0].offset == older.calendar.eras[0].offset
+    and @has_smears(smears)
     and older.has_smears(old_smears)
-    and smearing.calendars_agree(older.calendar, @calendar, older.expires)
     and every old_smear in old_smears {
       any smear in smears { smear.renews(old_smear, older.expires) }
     }

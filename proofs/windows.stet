@@ -55,15 +55,6 @@ pub proof fn inside_window(
   }
 }
 
-// The calendars begin alike, and have the same leap seconds before `expires`.
-pub spec fn calendars_agree(older: Calendar, newer: Calendar, expires: Date) -> Bool {
-  newer.first_day() == older.first_day() and every day: civil.Day {
-    if older.first_day() <= day <= max(older.first_day(), expires.day_number()) {
-      newer.offset_on(day) == older.offset_on(day)
-    }
-  }
-}
-
 // No window for a leap second past the expiry, old or new, opens before a clock turns provisional.
 proof fn later_windows_are_marked(
   older: Smear,
@@ -94,7 +85,8 @@ pub proof fn firm_reading_stands(
   next: Count,
 ) {
   require follows(old_ramps, old_smear, old_calendar), follows(new_ramps, new_smear, new_calendar)
-  require calendars_agree(old_calendar, new_calendar, expires), new_smear.renews(old_smear, expires)
+  require new_calendar.agrees_with(old_calendar, expires), new_smear.renews(old_smear, expires)
+  require new_ramps.first_offset == old_ramps.first_offset
   require not old_smear.is_unsure_of(reading, expires), next == reading + 1
 
   spec stands = new_ramps.position(reading) == old_ramps.position(reading)
