@@ -122,7 +122,7 @@ A provisional answer prints with its mark, like any other, and a database won't 
 An Instant, an Elapsed, a Stamp, an Rfc3339 and a Refusal each have `is_provisional`, and print "(provisional)" if it's set. It's set for civil and smeared times from the start of the expiry date on, and stays set on whatever is worked out from them. Uniform times alone never need it. To check an observed label again under a newer table, call `newer.instant(stale.label, stale.scale)`. To renew an answer, work it out again from the observation. A label that was read from a stamp is such an answer, so `parse` the stamp again. `instant` would drop the mark, and could leave it a second off.
 
 ## What's proved
-These hold for every table and instant. Most are in promises.stet, stamp_promises.stet and rfc3339_promises.stet, and the rest are on the calls themselves.
+These hold for every table and instant. Most are in promises/, which has a file for each subject, and the rest are on the calls themselves.
 
 No call panics. But making an argument that its type doesn't allow, such as 10 for `Decimals`, panics in your own code, since that's checked at run time.
 

@@ -2,6 +2,9 @@
 //
 // Every answer goes through an instant's position, which is the number of nanoseconds since
 // 1970-01-01T00:00:00 TAI.
+//
+// promises/ has what's proved about several calls together, for every table and instant, with a
+// file for each subject. proofs/ has the lemmas behind them.
 
 pub module
 
@@ -9,9 +12,14 @@ part instant
 part stamp
 part stamp_text
 part rfc3339
-part promises
-part stamp_promises
-part rfc3339_promises
+part promises/tables
+part promises/labels
+part promises/conversions
+part promises/elapsed
+part promises/smears
+part promises/stamps
+part promises/rfc3339
+part promises/newer_tables
 part proofs/positions
 part proofs/renewal
 part proofs/rounding

@@ -1,12 +1,7 @@
-// The package's promises about stamps, proved for every table. They speak of a Stamp's number and
-// words, and not of the text that spells them.
+// Promises about stamps. They speak of a Stamp's number and words, and not of the text that spells
+// them.
 
 part of leaptime
-
-// The seconds in a day on a scale, going by the caller's leap seconds.
-pub spec fn LeapTable.true_length(self, day: Int, scale: Scale) -> Int {
-  86_400 + if scale == :utc and -719_528 <= day <= 2_932_896 { @calendar.step_on(day) } else { 0 }
-}
 
 // A stamp in days, as 10^-20 days since 1970.
 pub spec fn Stamp.days_since_1970(self) -> Int {
@@ -164,55 +159,4 @@ pub proof fn stamps_are_never_guessed_at(
 
   stamp_reads_back(leaps, a, form)
   stamp_reads_back(leaps, b, form)
-}
-
-// Whatever a text holds, a newer table reads it as the same label if it was read unmarked, and
-// refuses it for the same reason if it was refused unmarked.
-pub proof fn unmarked_text_stands(
-  older: LeapTable,
-  old_smears: [Smear],
-  newer: LeapTable,
-  new_smears: [Smear],
-  text: Str,
-) {
-  require newer.renews(new_smears, older, old_smears)
-
-  claim if older.parse(text) returns answer and not answer.is_provisional {
-    newer.parse(text).label == answer.label and newer.parse(text).scale == answer.scale
-  }
-
-  claim if older.parse(text) fails refusal and refusal.is_final() {
-    newer.parse(text) fails again and again.reason == refusal.reason
-  }
-
-  if parse_tagged(text.trim_suffix(provisional_mark)) is some((parsed, scale)) {
-    if parsed.label() is some(label) {
-      unmarked_instant_stands(older, old_smears, newer, new_smears, label, scale)
-    }
-  } else if Stamp.parse(text) is some(stamp) {
-    read_stamp_stands(older, old_smears, newer, new_smears, stamp)
-  }
-}
-
-// An unmarked stamp is written with the same number and words, or refused for the same reason.
-pub proof fn unmarked_stamp_stands(
-  older: LeapTable,
-  old_smears: [Smear],
-  newer: LeapTable,
-  new_smears: [Smear],
-  start: Instant,
-  form: StampForm,
-) {
-  require newer.renews(new_smears, older, old_smears)
-
-  claim if older.stamp(start, form) returns stamp and not stamp.is_provisional {
-    Stamp { ..newer.stamp(start, form), is_provisional: false } == stamp
-  }
-
-  claim if older.stamp(start, form) fails refusal and refusal.is_final() {
-    newer.stamp(start, form) fails again and again.reason == refusal.reason
-  }
-
-  scale = if form == :week { Scale.gps } else { start.scale }
-  unmarked_conversion_stands(older, old_smears, newer, new_smears, start, scale)
 }

@@ -1,4 +1,4 @@
-// The package's promises about RFC 3339 text, proved for every table.
+// Promises about RFC 3339 text.
 
 part of leaptime
 
@@ -74,30 +74,6 @@ pub proof fn nine_decimals_are_exact(leaps: LeapTable, start: Instant) {
     answer = leaps.rfc3339(start, 9)
     answer.label == utc.label and answer.is_provisional == utc.is_provisional
   }
-}
-
-// A newer table gives the same time for an unmarked answer, or refuses for the same reason.
-pub proof fn unmarked_rfc3339_stands(
-  older: LeapTable,
-  old_smears: [Smear],
-  newer: LeapTable,
-  new_smears: [Smear],
-  start: Instant,
-  decimals: Decimals,
-) {
-  require newer.renews(new_smears, older, old_smears)
-
-  claim if older.rfc3339(start, decimals) returns answer and not answer.is_provisional {
-    newer.rfc3339(start, decimals).label == answer.label
-  }
-
-  claim if older.rfc3339(start, decimals) fails refusal and refusal.is_final() {
-    newer.rfc3339(start, decimals) fails again and again.reason == refusal.reason
-  }
-
-  unmarked_conversion_stands(older, old_smears, newer, new_smears, start, :utc)
-  rfc3339_is_rounded_as_defined(older, start, decimals)
-  rfc3339_is_rounded_as_defined(newer, start, decimals)
 }
 
 // The text is 19 bytes of date and time, a point and the digits that were asked for, and a Z. With
