@@ -1,5 +1,6 @@
 import leaptime { Label, Refusal, Scale }
-import ./history { label, leap_dates, real_table, table_with_removal }
+import ./helpers { label }
+import ./sample_tables { leap_dates, real_table, table_with_removal }
 
 fn converted(shown: Label, from: Scale, to: Scale) -> Text {
   leaps = real_table()

@@ -1,5 +1,6 @@
 import leaptime { Label, Scale }
-import ./history { label, real_table, table_with_removal }
+import ./helpers { label }
+import ./sample_tables { real_table, table_with_removal }
 
 fn elapsed(from: Label, to: Label, scale: Scale) -> Text {
   leaps = real_table()

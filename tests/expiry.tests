@@ -1,5 +1,6 @@
 import leaptime { Label, Leap, LeapTable, Refusal, Scale, Smear, noon_to_noon }
-import ./history { date, label, real_table }
+import ./helpers { date, label }
+import ./sample_tables { real_table }
 
 fn converted(shown: Label, from: Scale, to: Scale) -> Text {
   leaps = real_table()

@@ -1,17 +1,12 @@
-import leaptime { Decimals, Instant, Label, Leap, LeapTable, Refusal, Scale, Smear, noon_to_noon }
-import ./history { date, real_table, table_with_removal }
-
-fn sample_table() -> LeapTable {
-  leaps = [Leap { date: date("2016-12-31") }]
-  smear = Smear { name: "cloud", window: noon_to_noon }
-  LeapTable.new(date("2015-07-01"), 36, leaps, expires: date("2026-06-28"), smears: [smear])
-}
+import leaptime { Decimals, Instant, Label, Leap, LeapTable, Refusal, Scale }
+import ./helpers { date }
+import ./sample_tables { real_table, table_with_removal, usual_table }
 
 fn written_by(leaps: LeapTable, text: Str, decimals: Decimals) -> Text {
   "{leaps.rfc3339(leaps.parse(text), decimals)}"
 }
 
-fn written(text: Str, decimals: Decimals) -> Text { written_by(sample_table(), text, decimals) }
+fn written(text: Str, decimals: Decimals) -> Text { written_by(usual_table(), text, decimals) }
 
 test written {
   "2016-12-31T16:00:00.289668091 UTC", 0 => "2016-12-31T16:00:00Z"
@@ -57,7 +52,7 @@ test "a half goes later before 1970 too" {
 }
 
 test "an instant is refused as its conversion is, before any rounding" {
-  leaps = sample_table()
+  leaps = usual_table()
   decimals = each(0..=9)
   early = leaps.parse(each("2010-01-01T00:00:00 TAI", "2015-07-01T00:00:35.999999999 TAI"))
   expect leaps.rfc3339(early, decimals) fails Refusal {
@@ -87,7 +82,7 @@ test "text is marked if its conversion is, or if it rounds up to the expiry" {
 }
 
 test "a caller can have the mark apart from the text" {
-  leaps = sample_table()
+  leaps = usual_table()
   plan = leaps.rfc3339(leaps.parse("2030-01-01T00:00:37 TAI"), 3)
   expect plan.is_provisional and plan.without_mark() == "2030-01-01T00:00:00.000Z"
 }

@@ -1,5 +1,6 @@
 import leaptime { Label, Leap, LeapTable, Scale, Smear, SmearError, Window, noon_to_noon }
-import ./history { date, label, real_table, table_with_removal }
+import ./helpers { date, label }
+import ./sample_tables { real_table, table_with_removal }
 
 fn outcome(leaps: LeapTable, shown: Label, from: Scale, to: Scale) -> Text {
   "{leaps.convert(leaps.instant(shown, from), to)}" catch e { "{e}" }

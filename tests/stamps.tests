@@ -1,28 +1,17 @@
-import leaptime { Label, Leap, LeapTable, Reason, Refusal, Scale, Smear, StampForm, noon_to_noon }
-import ./history { date }
+import leaptime { Label, Leap, LeapTable, Reason, Refusal, Scale, StampForm }
+import ./helpers { date }
+import ./sample_tables { eventful_table }
 
-// The first leap second is real, the second is made up, and the last is a guess.
-fn sample_table() -> LeapTable {
-  leaps = [
-    Leap { date: date("2016-12-31") },
-    Leap { date: date("2020-06-30"), adjustment: :removed },
-    Leap { date: date("2026-12-31") },
-  ]
-
-  smear = Smear { name: "cloud", window: noon_to_noon }
-  LeapTable.new(date("2015-07-01"), 36, leaps, expires: date("2026-06-28"), smears: [smear])
-}
-
-fn read_as(text: Str) -> Text { "{sample_table().parse(text)}" }
+fn read_as(text: Str) -> Text { "{eventful_table().parse(text)}" }
 
 fn written(text: Str, form: StampForm) -> Text {
-  leaps = sample_table()
+  leaps = eventful_table()
   "{leaps.stamp(leaps.parse(text), form)}"
 }
 
 // Returns the reason, and whether it's marked.
 fn refusal(text: Str) -> (Reason, Bool)? {
-  leaps = sample_table()
+  leaps = eventful_table()
   _ = leaps.parse(text) catch e { return (e.reason, e.is_provisional) }
   none
 }
@@ -75,7 +64,7 @@ test "the week form converts to GPS first" {
 }
 
 test "time is measured between stamps of different forms" {
-  leaps = sample_table()
+  leaps = eventful_table()
   (from, to) = (leaps.parse("unix 1483228799.5 UTC earlier"), leaps.parse("week 1930 17.5 GPS"))
   expect "{leaps.elapsed(from, to)}" == "1 s"
 }
@@ -216,7 +205,7 @@ test "text that isn't quite a stamp is malformed" {
 
 test "a malformed text's refusal shows stamps as well as a time" {
   text = each("unix 1483228800 utc", "unix 1.1234567891 TAI", "week 1930 0 TAI", "2016-12-31 noon")
-  expect (sample_table().parse(text) fails error)
+  expect (eventful_table().parse(text) fails error)
     and error.reason == :malformed
     and "{error}"
       == "expected a time and a scale, as in 2016-12-31T23:59:60.5 UTC, or a stamp, as in "
@@ -247,7 +236,7 @@ test "a stamp with a slip is shown one of its own form that can be read" (
   label: Label,
   form: StampForm,
 ) {
-  leaps = sample_table()
+  leaps = eventful_table()
   instant = leaps.instant(label, :gps) catch _ { return }
   stamp = "{leaps.stamp(instant, form)}"
   for slip in [stamp.lower_ascii(), stamp.replace(" ", "  "), "{stamp.trim_suffix(" GPS")}"] {
@@ -266,7 +255,7 @@ test "a stamp from any year reads back, with its mark" (
   form: StampForm,
   is_marked: Bool,
 ) {
-  leaps = sample_table()
+  leaps = eventful_table()
   mark = if is_marked { " (provisional)" } else { "" }
   for scale in [Scale.tai, :gps, :tt, :utc, :smeared("cloud")] {
     start = leaps.parse("{label} {scale}{mark}") catch _ { continue }
@@ -280,7 +269,7 @@ test "a stamp from any year reads back, with its mark" (
 }
 
 test "writing checks another table's instant as converting does" {
-  leaps = sample_table()
+  leaps = eventful_table()
   older = LeapTable.new(date("2016-01-01"), 36, [], expires: date("2016-06-28"))
   form = each(StampForm.all)
   expect older.stamp(leaps.parse("2016-07-01T00:00:00Z"), form).is_provisional

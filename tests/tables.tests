@@ -1,16 +1,9 @@
 // Which tables are accepted, and how the published leap-seconds.list becomes one.
 
-import leaptime { Adjustment, Label, Leap, LeapTable, Smear, noon_to_noon }
+import leaptime { Adjustment, Label, Leap, LeapTable }
 import time { Date, DayNumber }
-import ./history { date, leap_dates }
-
-fn inserted(day: Str) -> Leap { Leap { date: date(day) } }
-fn removed(day: Str) -> Leap { Leap { date: date(day), adjustment: :removed } }
-
-fn table_from_2015(leaps: [Leap], expires: Str = "2026-06-28") -> LeapTable {
-  smear = Smear { name: "cloud", window: noon_to_noon }
-  LeapTable.new(date("2015-07-01"), 36, leaps, date(expires), [smear])
-}
+import ./helpers { date, inserted, removed }
+import ./sample_tables { leap_dates, table_from_2015 }
 
 fn table_from_1972(leaps: [Leap]) -> LeapTable {
   LeapTable.new(date("1972-01-01"), 10, leaps, date("2026-06-28"))

@@ -1,5 +1,6 @@
 import leaptime { Label, LeapError, Reason, Refusal, Scale, SmearError }
-import ./history { date, real_table }
+import ./helpers { date }
+import ./sample_tables { real_table }
 
 fn reprinted(text: Str) -> Text { "{real_table().parse(text)}" }
 
