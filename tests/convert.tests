@@ -1,22 +1,19 @@
-import leaptime { Label, Refusal, Scale }
-import ./helpers { label }
+import leaptime { Refusal, Scale }
+import ./helpers { converted, label }
 import ./sample_tables { leap_dates, real_table, table_with_removal }
 
-fn converted(shown: Label, from: Scale, to: Scale) -> Text {
+test "labels are converted among uniform and civil scales" {
   leaps = real_table()
-  "{leaps.convert(leaps.instant(shown, from), to)}"
-}
-
-test converted {
-  label("1972-01-01", 0, 0, 0), :utc, :tai       => "1972-01-01T00:00:10 TAI"
-  label("1980-01-06", 0, 0, 0), :utc, :gps       => "1980-01-06T00:00:00 GPS"
-  label("2000-01-01", 12, 0, 0), :tt, :utc       => "2000-01-01T11:58:55.816 UTC"
-  label("2016-12-31", 23, 59, 59), :utc, :tai    => "2017-01-01T00:00:35 TAI"
-  label("2016-12-31", 23, 59, 60, 1), :utc, :tai => "2017-01-01T00:00:36.000000001 TAI"
-  label("2017-01-01", 0, 0, 0), :utc, :tai       => "2017-01-01T00:00:37 TAI"
-  label("2017-01-01", 0, 0, 17), :gps, :utc      => "2016-12-31T23:59:60 UTC"
-  label("2017-01-01", 0, 0, 18), :gps, :utc      => "2017-01-01T00:00:00 UTC"
-  label("1900-01-01", 0, 0, 0), :gps, :tt        => "1900-01-01T00:00:51.184 TT"
+  expect converted(leaps, label("1972-01-01", 0, 0, 0), :utc, :tai) == "1972-01-01T00:00:10 TAI"
+  expect converted(leaps, label("1980-01-06", 0, 0, 0), :utc, :gps) == "1980-01-06T00:00:00 GPS"
+  expect converted(leaps, label("2000-01-01", 12, 0, 0), :tt, :utc) == "2000-01-01T11:58:55.816 UTC"
+  expect converted(leaps, label("2016-12-31", 23, 59, 59), :utc, :tai) == "2017-01-01T00:00:35 TAI"
+  expect converted(leaps, label("2016-12-31", 23, 59, 60, 1), :utc, :tai)
+    == "2017-01-01T00:00:36.000000001 TAI"
+  expect converted(leaps, label("2017-01-01", 0, 0, 0), :utc, :tai) == "2017-01-01T00:00:37 TAI"
+  expect converted(leaps, label("2017-01-01", 0, 0, 17), :gps, :utc) == "2016-12-31T23:59:60 UTC"
+  expect converted(leaps, label("2017-01-01", 0, 0, 18), :gps, :utc) == "2017-01-01T00:00:00 UTC"
+  expect converted(leaps, label("1900-01-01", 0, 0, 0), :gps, :tt) == "1900-01-01T00:00:51.184 TT"
 }
 
 test "every real leap second survives a trip through a uniform scale" {
@@ -66,25 +63,15 @@ test "an instant from another table is checked again" {
 }
 
 test "there's no civil time before the table's start" {
-  expect converted(label("1971-12-31", 23, 59, 59), :utc, :tai) fails Refusal {
-    reason: :before_table,
-    is_provisional: false,
-  }
-
-  expect converted(label("1972-01-01", 0, 0, 9, 999_999_999), :tai, :utc) fails Refusal {
-    reason: :before_table,
-    is_provisional: false,
-  }
+  leaps = real_table()
+  too_early = "the time is earlier than the leap second table covers"
+  expect converted(leaps, label("1971-12-31", 23, 59, 59), :utc, :tai) == too_early
+  expect converted(leaps, label("1972-01-01", 0, 0, 9, 999_999_999), :tai, :utc) == too_early
 }
 
 test "an answer outside the years 0 to 9999 is refused" {
-  expect converted(label("9999-12-31", 23, 59, 59), :tai, :tt) fails Refusal {
-    reason: :out_of_range,
-    is_provisional: false,
-  }
-
-  expect converted(label("0000-01-01", 0, 0, 0), :tai, :gps) fails Refusal {
-    reason: :out_of_range,
-    is_provisional: false,
-  }
+  leaps = real_table()
+  out_of_range = "the time is outside the years 0 to 9999"
+  expect converted(leaps, label("9999-12-31", 23, 59, 59), :tai, :tt) == out_of_range
+  expect converted(leaps, label("0000-01-01", 0, 0, 0), :tai, :gps) == out_of_range
 }

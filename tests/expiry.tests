@@ -1,22 +1,26 @@
-import leaptime { Label, Leap, LeapTable, Refusal, Scale, Smear, noon_to_noon }
-import ./helpers { date, label }
+import leaptime { Leap, LeapTable, Refusal, Scale, Smear, noon_to_noon }
+import ./helpers { converted, date, label }
 import ./sample_tables { real_table }
 
-fn converted(shown: Label, from: Scale, to: Scale) -> Text {
+test "a conversion is provisional from the start of the expiry date, unless it stays uniform" {
   leaps = real_table()
-  "{leaps.convert(leaps.instant(shown, from), to)}" catch e { "{e}" }
+  expect converted(leaps, label("2026-06-27", 23, 59, 59), :utc, :tai) == "2026-06-28T00:00:36 TAI"
+  expect converted(leaps, label("2026-06-28", 0, 0, 0), :utc, :tai)
+    == "2026-06-28T00:00:37 TAI (provisional)"
+  expect converted(leaps, label("2026-06-28", 0, 0, 36), :tai, :utc) == "2026-06-27T23:59:59 UTC"
+  expect converted(leaps, label("2026-06-28", 0, 0, 37), :tai, :utc)
+    == "2026-06-28T00:00:00 UTC (provisional)"
+  expect converted(leaps, label("2100-01-01", 0, 0, 0), :gps, :tai) == "2100-01-01T00:00:19 TAI"
 }
 
-// The table expires on 2026-06-28.
-test converted {
-  label("2026-06-27", 23, 59, 59), :utc, :tai => "2026-06-28T00:00:36 TAI"
-  label("2026-06-28", 0, 0, 0), :utc, :tai    => "2026-06-28T00:00:37 TAI (provisional)"
-  label("2026-06-28", 0, 0, 36), :tai, :utc   => "2026-06-27T23:59:59 UTC"
-  label("2026-06-28", 0, 0, 37), :tai, :utc   => "2026-06-28T00:00:00 UTC (provisional)"
-  label("2100-01-01", 0, 0, 0), :gps, :tai    => "2100-01-01T00:00:19 TAI"
-  label("2026-06-27", 23, 59, 60), :utc, :tai => "that time scale has no such second"
-  label("2026-06-28", 23, 59, 60), :utc, :tai => "that time scale has no such second (provisional)"
-  label("2026-06-28", 23, 59, 60), :gps, :utc => "that time scale has no such second"
+test "refusing a second 60 is provisional only on UTC, and from the expiry date on" {
+  leaps = real_table()
+  expect converted(leaps, label("2026-06-27", 23, 59, 60), :utc, :tai)
+    == "that time scale has no such second"
+  expect converted(leaps, label("2026-06-28", 23, 59, 60), :utc, :tai)
+    == "that time scale has no such second (provisional)"
+  expect converted(leaps, label("2026-06-28", 23, 59, 60), :gps, :utc)
+    == "that time scale has no such second"
 }
 
 test "the mark survives a trip through uniform scales" {

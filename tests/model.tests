@@ -2,6 +2,7 @@
 
 import leaptime { Decimals, Instant, Label, Leap, LeapTable, Scale, Smear, StampForm, Window }
 import time { Date }
+import ./helpers { converted, read_as }
 
 const second = 1_000_000_000
 const day = 86_400 * second
@@ -217,10 +218,6 @@ fn World.renewed(self, news: DayEnds) -> World {
   World { ..self, ends, expires: last_day }
 }
 
-fn outcome(leaps: LeapTable, label: Label, from: Scale, to: Scale) -> Text {
-  "{leaps.convert(leaps.instant(label, from), to)}" catch e { "{e}" }
-}
-
 test "later leap seconds change no unmarked answer or refusal" (
   world: World,
   probe: Probe,
@@ -231,9 +228,9 @@ test "later leap seconds change no unmarked answer or refusal" (
   for label in probe.labels(world) {
     for from in scales {
       for to in scales {
-        answer = outcome(older, label, from, to)
+        answer = converted(older, label, from, to)
         if not answer.ends_with("(provisional)") {
-          expect outcome(newer, label, from, to) == answer
+          expect converted(newer, label, from, to) == answer
         }
       }
     }
@@ -323,10 +320,6 @@ test "written stamps agree with the model, and read back" (world: World, probe: 
   }
 }
 
-fn reading(leaps: LeapTable, text: Str) -> Text {
-  "{leaps.parse(text)}" catch e { "{e}" }
-}
-
 test "Unix stamps are read as the model says" (world: World, probe: Probe) {
   leaps = world.build() else return
   for unix in probe.labels(world).map(unix_time) {
@@ -341,7 +334,7 @@ test "Unix stamps are read as the model says" (world: World, probe: Probe) {
       } else {
         label = Label { day: unix.floor_div(day), nanos: unix.floor_mod(day) }
         for choice in ["", " earlier", " later"] {
-          expect reading(leaps, text + choice) == reading(leaps, "{label} {scale}")
+          expect read_as(leaps, text + choice) == read_as(leaps, "{label} {scale}")
         }
       }
     }
@@ -370,10 +363,10 @@ test "stamps in days are read as the model says" (world: World, share: Share) {
       length = world.length_on(index, scale)
       nanos = Int(share.parts().mul_div(length, whole_day, :half_up) else panic("it fits"))
       label = Label { day: index + nanos / length, nanos: nanos % length }
-      expected = reading(leaps, "{label} {scale}")
+      expected = read_as(leaps, "{label} {scale}")
       jd = share.mjd(index) + 24_000_005 * whole_day / 10
-      expect reading(leaps, "mjd {decimal_text(share.mjd(index), 20)} {scale}") == expected
-      expect reading(leaps, "jd {decimal_text(jd, 20)} {scale}") == expected
+      expect read_as(leaps, "mjd {decimal_text(share.mjd(index), 20)} {scale}") == expected
+      expect read_as(leaps, "jd {decimal_text(jd, 20)} {scale}") == expected
     }
   }
 }
@@ -394,8 +387,8 @@ test "later leap seconds change no unmarked stamp, read or written" (
     for scale in scales {
       unix = "unix {decimal_text(unix_time(label), 9)} {scale}"
       for text in [unix, "{unix} later", "mjd {decimal_text(share.mjd(label.day), 20)} {scale}"] {
-        answer = reading(older, text)
-        expect answer.ends_with("(provisional)") or reading(newer, text) == answer
+        answer = read_as(older, text)
+        expect answer.ends_with("(provisional)") or read_as(newer, text) == answer
       }
 
       instant = older.instant(label, scale) catch _ { continue }

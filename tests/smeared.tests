@@ -1,13 +1,12 @@
 import leaptime { Label, Leap, LeapTable, Scale, Smear, SmearError, Window, noon_to_noon }
-import ./helpers { date, label }
+import ./helpers { converted, date, label }
 import ./sample_tables { real_table, table_with_removal }
 
-fn outcome(leaps: LeapTable, shown: Label, from: Scale, to: Scale) -> Text {
-  "{leaps.convert(leaps.instant(shown, from), to)}" catch e { "{e}" }
-}
+fn to_utc(name: Str, shown: Label) -> Text { converted(real_table(), shown, :smeared(name), :utc) }
 
-fn to_utc(name: Str, shown: Label) -> Text { outcome(real_table(), shown, :smeared(name), :utc) }
-fn from_utc(name: Str, shown: Label) -> Text { outcome(real_table(), shown, :utc, :smeared(name)) }
+fn from_utc(name: Str, shown: Label) -> Text {
+  converted(real_table(), shown, :utc, :smeared(name))
+}
 
 test to_utc {
   "noon", label("2016-12-31", 12, 0, 0)   => "2016-12-31T12:00:00 UTC"
@@ -49,9 +48,9 @@ test "a smeared day lasts as long as the civil one" {
 
 test "a smeared clock shows the second that civil time removes" {
   leaps = table_with_removal()
-  expect outcome(leaps, label("2020-06-30", 23, 59, 59), :smeared("sls"), :utc)
+  expect converted(leaps, label("2020-06-30", 23, 59, 59), :smeared("sls"), :utc)
     == "2020-06-30T23:59:58.001 UTC"
-  expect outcome(leaps, label("2020-06-30", 23, 59, 59), :smeared("late"), :utc)
+  expect converted(leaps, label("2020-06-30", 23, 59, 59), :smeared("late"), :utc)
     == "2020-07-01T00:00:00 UTC"
 }
 
@@ -72,9 +71,9 @@ test "a clock may have used another window for one leap second" {
   twenty_hours = Window { seconds_before: 36_000, seconds_after: 36_000 }
   exceptions = Map.of_pairs([(date("2015-06-30"), twenty_hours)])
   leaps = table_with([Smear { name: "a", window: noon_to_noon, exceptions }])
-  expect outcome(leaps, label("2015-06-30", 18, 0, 0), :smeared("a"), :utc)
+  expect converted(leaps, label("2015-06-30", 18, 0, 0), :smeared("a"), :utc)
     == "2015-06-30T18:00:00.2 UTC"
-  expect outcome(leaps, label("2016-12-31", 18, 0, 0), :smeared("a"), :utc)
+  expect converted(leaps, label("2016-12-31", 18, 0, 0), :smeared("a"), :utc)
     == "2016-12-31T18:00:00.25 UTC"
 }
 
@@ -97,7 +96,7 @@ test "an exception may be for a leap second on the table's first day" {
   exceptions = Map.of_pairs([(day, Window { seconds_before: 1000, seconds_after: 0 })])
   smear = Smear { name: "a", window: noon_to_noon, exceptions }
   leaps = LeapTable.new(day, 36, [Leap { date: day }], date("2018-01-01"), [smear])
-  expect outcome(leaps, label("2016-12-31", 23, 59, 59), :smeared("a"), :utc)
+  expect converted(leaps, label("2016-12-31", 23, 59, 59), :smeared("a"), :utc)
     == "2016-12-31T23:59:59.999 UTC"
 }
 
@@ -111,7 +110,7 @@ test "where a smeared scale starts is provisional if it depends on a guess" {
   day = date("2030-06-30")
   smear = Smear { name: "a", window: Window { seconds_before: 200_000, seconds_after: 5 } }
   leaps = LeapTable.new(day, 0, [Leap { date: day }], expires: day, smears: [smear])
-  expect outcome(leaps, label("2030-06-30", 0, 0, 5), :tai, :smeared("a"))
+  expect converted(leaps, label("2030-06-30", 0, 0, 5), :tai, :smeared("a"))
     == "the time is earlier than the leap second table covers (provisional)"
 }
 
@@ -125,9 +124,9 @@ test "a smeared scale starts as its usual window closes, whatever its exceptions
   (from, to) = each((Scale.tai, Scale.smeared("a")), (Scale.smeared("a"), Scale.tai))
   too_early = "the time is earlier than the leap second table covers"
   for leaps in [guessing, sure] {
-    expect outcome(leaps, label("2017-01-01", 0, 59, 59, 999_999_999), from, to) == too_early
-    expect outcome(leaps, label("2017-01-01", 1, 0, 0), from, to) == "2017-01-01T01:00:00 {to}"
-    expect outcome(leaps, label("2017-01-01", 12, 0, 0), from, to) == "2017-01-01T12:00:00 {to}"
+    expect converted(leaps, label("2017-01-01", 0, 59, 59, 999_999_999), from, to) == too_early
+    expect converted(leaps, label("2017-01-01", 1, 0, 0), from, to) == "2017-01-01T01:00:00 {to}"
+    expect converted(leaps, label("2017-01-01", 12, 0, 0), from, to) == "2017-01-01T12:00:00 {to}"
   }
 }
 
@@ -140,6 +139,6 @@ test "a wider window for a newly announced leap second leaves earlier answers al
 
   (from, to) = each((Scale.utc, Scale.smeared("a")), (Scale.smeared("a"), Scale.utc))
   morning = label("2017-01-01", 6, 0, 0)
-  expect outcome(older, morning, from, to) == "2017-01-01T06:00:00 {to}"
-  expect outcome(newer, morning, from, to) == "2017-01-01T06:00:00 {to}"
+  expect converted(older, morning, from, to) == "2017-01-01T06:00:00 {to}"
+  expect converted(newer, morning, from, to) == "2017-01-01T06:00:00 {to}"
 }

@@ -1,24 +1,15 @@
-import leaptime { Label, Leap, LeapTable, Reason, Refusal, Scale, StampForm }
-import ./helpers { date }
+import leaptime { Label, Leap, LeapTable, Refusal, Scale, StampForm }
+import ./helpers { date, read_as, refusal_of }
 import ./sample_tables { eventful_table }
-
-fn read_as(text: Str) -> Text { "{eventful_table().parse(text)}" }
 
 fn written(text: Str, form: StampForm) -> Text {
   leaps = eventful_table()
   "{leaps.stamp(leaps.parse(text), form)}"
 }
 
-// Returns the reason, and whether it's marked.
-fn refusal(text: Str) -> (Reason, Bool)? {
-  leaps = eventful_table()
-  _ = leaps.parse(text) catch e { return (e.reason, e.is_provisional) }
-  none
-}
-
 fn check_both_ways(form: StampForm, pairs: [(Str, Str)]) {
   for (stamp, instant) in pairs {
-    expect read_as(stamp) == instant
+    expect read_as(eventful_table(), stamp) == instant
     expect written(instant, form) == stamp
   }
 }
@@ -108,55 +99,71 @@ test "days are read to the nearest nanosecond, a half going later" {
     ("mjd 57203.99999999999999999 UTC", "2015-07-01T00:00:00 UTC"),
     ("mjd -678941.00000000000000001 TT", "0000-01-01T00:00:00 TT"),
   ] {
-    expect read_as(stamp) == instant
+    expect read_as(eventful_table(), stamp) == instant
   }
 }
 
 test "a refusal is marked if a leap second at the end of 9999 would undo it" {
   text = "mjd 2973483.999999999999994213 UTC"
-  expect refusal(text) == (:out_of_range, true)
-  expect refusal(text.replace("UTC", each("TT", "smeared:cloud"))) == (:out_of_range, false)
+  leaps = eventful_table()
+  expect refusal_of(leaps, text) == (:out_of_range, true)
+  elsewhere = text.replace("UTC", each("TT", "smeared:cloud"))
+  expect refusal_of(leaps, elsewhere) == (:out_of_range, false)
 
   last = date("9999-12-31")
   newer = LeapTable.new(date("2015-07-01"), 36, [Leap { date: last }], expires: last)
   expect "{newer.parse(text)}" == "9999-12-31T23:59:60.999999999 UTC (provisional)"
 }
 
-test read_as {
-  "unix 1483228800 UTC later"           => "2017-01-01T00:00:00 UTC"
-  "unix 1483228800 UTC earlier"         => "2017-01-01T00:00:00 UTC"
-  "unix 1483228799 TAI later"           => "2016-12-31T23:59:59 TAI"
-  "unix 1483228799 smeared:cloud later" => "2016-12-31T23:59:59 smeared:cloud"
-  "unix 1798761599 UTC later"           => "2026-12-31T23:59:60 UTC (provisional)"
-  "unix 1814399999 UTC later"           => "2027-06-30T23:59:59 UTC (provisional)"
-  "unix -00.0000000000 TAI"             => "1970-01-01T00:00:00 TAI"
+test "earlier and later matter only in a repeated second" {
+  leaps = eventful_table()
+  expect read_as(leaps, "unix 1483228800 UTC later") == "2017-01-01T00:00:00 UTC"
+  expect read_as(leaps, "unix 1483228800 UTC earlier") == "2017-01-01T00:00:00 UTC"
+  expect read_as(leaps, "unix 1483228799 TAI later") == "2016-12-31T23:59:59 TAI"
+  expect read_as(leaps, "unix 1483228799 smeared:cloud later")
+    == "2016-12-31T23:59:59 smeared:cloud"
+  expect read_as(leaps, "unix 1798761599 UTC later") == "2026-12-31T23:59:60 UTC (provisional)"
+  expect read_as(leaps, "unix 1814399999 UTC later") == "2027-06-30T23:59:59 UTC (provisional)"
 }
 
-test refusal {
-  "mjd 57203.99999999999999 UTC"        => (:before_table, false)
-  "mjd 57753.5 smeared:nope"            => (:unknown_smear, false)
-  "mjd 2973483.99999999999999999 UTC"   => (:out_of_range, false)
-  "mjd -678941.00000000000001 TT"       => (:out_of_range, false)
-  "jd 0 TT (provisional)"               => (:out_of_range, true)
-  "unix 1483228799.5 UTC"               => (:ambiguous, false)
-  "unix 1483228799.5 UTC (provisional)" => (:ambiguous, true)
-  "unix 1798761599 UTC"                 => (:ambiguous, true)
-  "unix 1593561599 UTC"                 => (:no_such_label, false)
-  "unix 1593561599 UTC later"           => (:no_such_label, false)
-  "unix 0 UTC"                          => (:before_table, false)
-  "unix 0 UTC (provisional)"            => (:before_table, true)
-  "unix 1435708799 UTC later"           => (:before_table, false)
-  "unix 1483228800000 UTC"              => (:out_of_range, false)
-  "unix 1483228800000 smeared:nope"     => (:out_of_range, false)
-  "unix 253402300800 TT (provisional)"  => (:out_of_range, true)
-  "unix -62167219200.000000001 TT"      => (:out_of_range, false)
-  "unix 1483228800 smeared:nope"        => (:unknown_smear, false)
+test "a stamp of minus zero is zero" {
+  expect read_as(eventful_table(), "unix -00.0000000000 TAI") == "1970-01-01T00:00:00 TAI"
+}
+
+test "a repeated second is ambiguous without earlier or later" {
+  leaps = eventful_table()
+  expect refusal_of(leaps, "unix 1483228799.5 UTC") == (:ambiguous, false)
+  expect refusal_of(leaps, "unix 1483228799.5 UTC (provisional)") == (:ambiguous, true)
+  expect refusal_of(leaps, "unix 1798761599 UTC") == (:ambiguous, true)
+}
+
+test "a stamp is refused as its label would be" {
+  leaps = eventful_table()
+  expect refusal_of(leaps, "mjd 57203.99999999999999 UTC") == (:before_table, false)
+  expect refusal_of(leaps, "mjd 57753.5 smeared:nope") == (:unknown_smear, false)
+  expect refusal_of(leaps, "unix 1593561599 UTC") == (:no_such_label, false)
+  expect refusal_of(leaps, "unix 1593561599 UTC later") == (:no_such_label, false)
+  expect refusal_of(leaps, "unix 0 UTC") == (:before_table, false)
+  expect refusal_of(leaps, "unix 0 UTC (provisional)") == (:before_table, true)
+  expect refusal_of(leaps, "unix 1435708799 UTC later") == (:before_table, false)
+  expect refusal_of(leaps, "unix 1483228800 smeared:nope") == (:unknown_smear, false)
+}
+
+test "a stamp outside the years 0 to 9999 is out of range" {
+  leaps = eventful_table()
+  expect refusal_of(leaps, "mjd 2973483.99999999999999999 UTC") == (:out_of_range, false)
+  expect refusal_of(leaps, "mjd -678941.00000000000001 TT") == (:out_of_range, false)
+  expect refusal_of(leaps, "jd 0 TT (provisional)") == (:out_of_range, true)
+  expect refusal_of(leaps, "unix 1483228800000 UTC") == (:out_of_range, false)
+  expect refusal_of(leaps, "unix 1483228800000 smeared:nope") == (:out_of_range, false)
+  expect refusal_of(leaps, "unix 253402300800 TT (provisional)") == (:out_of_range, true)
+  expect refusal_of(leaps, "unix -62167219200.000000001 TT") == (:out_of_range, false)
 }
 
 test "a stamp is out of range however many digits it has" {
   number = each("", "-") + "9".repeat(each(17, 19, 39, 50, 10_000))
   text = each("unix {number} UTC", "week {number} 0 GPS", "mjd {number} UTC", "jd {number}.5 TT")
-  expect refusal(text) == (:out_of_range, false)
+  expect refusal_of(eventful_table(), text) == (:out_of_range, false)
 }
 
 test "text that isn't quite a stamp is malformed" {
@@ -200,7 +207,7 @@ test "text that isn't quite a stamp is malformed" {
     "jd 2451545 TT earlier",
   )
 
-  expect refusal(text) == (:malformed, false)
+  expect refusal_of(eventful_table(), text) == (:malformed, false)
 }
 
 test "a malformed text's refusal shows stamps as well as a time" {
@@ -214,11 +221,11 @@ test "a malformed text's refusal shows stamps as well as a time" {
 }
 
 test "those examples are all read" {
-  expect read_as("2016-12-31T23:59:60.5 UTC") == "2016-12-31T23:59:60.5 UTC"
-  expect read_as("unix 1483228800.25 UTC") == "2017-01-01T00:00:00.25 UTC"
-  expect read_as("week 1930 17.5 GPS") == "2017-01-01T00:00:17.5 GPS"
-  expect read_as("mjd 57753.75 TT") == "2016-12-31T18:00:00 TT"
-  expect read_as("jd 2457754.25 TT") == "2016-12-31T18:00:00 TT"
+  expect read_as(eventful_table(), "2016-12-31T23:59:60.5 UTC") == "2016-12-31T23:59:60.5 UTC"
+  expect read_as(eventful_table(), "unix 1483228800.25 UTC") == "2017-01-01T00:00:00.25 UTC"
+  expect read_as(eventful_table(), "week 1930 17.5 GPS") == "2017-01-01T00:00:17.5 GPS"
+  expect read_as(eventful_table(), "mjd 57753.75 TT") == "2016-12-31T18:00:00 TT"
+  expect read_as(eventful_table(), "jd 2457754.25 TT") == "2016-12-31T18:00:00 TT"
 }
 
 // Returns each run of up to four words in a message that the table reads.
@@ -229,7 +236,7 @@ fn examples_in(message: Str) -> List<Text> {
     for size in 1..=4 { runs.push(words[from..].first_items(size).join(" ")) }
   }
 
-  runs.filter(run => refusal(run) is none)
+  runs.filter(run => refusal_of(eventful_table(), run) is none)
 }
 
 test "a stamp with a slip is shown one of its own form that can be read" (

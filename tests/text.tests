@@ -1,41 +1,45 @@
-import leaptime { Label, LeapError, Reason, Refusal, Scale, SmearError }
-import ./helpers { date }
+import leaptime { Label, LeapError, Refusal, Scale, SmearError }
+import ./helpers { date, read_as, refusal_of }
 import ./sample_tables { real_table }
 
-fn reprinted(text: Str) -> Text { "{real_table().parse(text)}" }
-
-test reprinted {
-  "2016-12-31T23:59:60.5 UTC"             => "2016-12-31T23:59:60.5 UTC"
-  "2016-12-31 23:59:60Z"                  => "2016-12-31T23:59:60 UTC"
-  "2017-01-01T08:59:60+09:00"             => "2016-12-31T23:59:60 UTC"
-  "2017-01-01 00:00:17.000 GPS"           => "2017-01-01T00:00:17 GPS"
-  "2017-01-01T00:00:00Z smeared:noon"     => "2017-01-01T00:00:00 smeared:noon"
-  "2030-01-01T00:00:00Z"                  => "2030-01-01T00:00:00 UTC (provisional)"
-  "2030-01-01T00:00:00 smeared:noon"      => "2030-01-01T00:00:00 smeared:noon (provisional)"
-  "2030-01-01T00:00:37 TAI"               => "2030-01-01T00:00:37 TAI"
-  "2030-01-01T00:00:37 TAI (provisional)" => "2030-01-01T00:00:37 TAI (provisional)"
-}
-
-fn refusal(text: Str) -> Reason? {
+test "a time is read with its scale or its zone" {
   leaps = real_table()
-  _ = leaps.parse(text) catch e { return e.reason }
-  none
+  expect read_as(leaps, "2016-12-31T23:59:60.5 UTC") == "2016-12-31T23:59:60.5 UTC"
+  expect read_as(leaps, "2016-12-31 23:59:60Z") == "2016-12-31T23:59:60 UTC"
+  expect read_as(leaps, "2017-01-01T08:59:60+09:00") == "2016-12-31T23:59:60 UTC"
+  expect read_as(leaps, "2017-01-01 00:00:17.000 GPS") == "2017-01-01T00:00:17 GPS"
+  expect read_as(leaps, "2017-01-01T00:00:00Z smeared:noon") == "2017-01-01T00:00:00 smeared:noon"
 }
 
-test refusal {
-  ""                                  => :malformed
-  "UTC"                               => :malformed
-  "2016-12-31T23:59:59"               => :malformed
-  "2016-12-31 23:59:59"               => :malformed
-  "2016-12-31T23:59:59Z EST"          => :malformed
-  "2016-12-31T23:59:59 smeared:"      => :malformed
-  "2016-02-30T00:00:00 UTC"           => :malformed
-  "2015-12-31T23:59:60Z"              => :no_such_label
-  "2016-12-31T23:59:60 TT"            => :no_such_label
-  "2016-12-31T23:59:59 smeared:other" => :unknown_smear
-  "1971-12-31T23:59:60 UTC"           => :before_table
-  "9999-12-31T23:59:59-08:00"         => :out_of_range
-  "0000-01-01T00:00:00+09:00 TAI"     => :out_of_range
+test "a time is read as provisional if it has the mark, or is past the expiry" {
+  leaps = real_table()
+  expect read_as(leaps, "2030-01-01T00:00:00Z") == "2030-01-01T00:00:00 UTC (provisional)"
+  expect read_as(leaps, "2030-01-01T00:00:00 smeared:noon")
+    == "2030-01-01T00:00:00 smeared:noon (provisional)"
+  expect read_as(leaps, "2030-01-01T00:00:37 TAI") == "2030-01-01T00:00:37 TAI"
+  expect read_as(leaps, "2030-01-01T00:00:37 TAI (provisional)")
+    == "2030-01-01T00:00:37 TAI (provisional)"
+}
+
+test "text that isn't a time and a scale is malformed" {
+  leaps = real_table()
+  expect refusal_of(leaps, "") == (:malformed, false)
+  expect refusal_of(leaps, "UTC") == (:malformed, false)
+  expect refusal_of(leaps, "2016-12-31T23:59:59") == (:malformed, false)
+  expect refusal_of(leaps, "2016-12-31 23:59:59") == (:malformed, false)
+  expect refusal_of(leaps, "2016-12-31T23:59:59Z EST") == (:malformed, false)
+  expect refusal_of(leaps, "2016-12-31T23:59:59 smeared:") == (:malformed, false)
+  expect refusal_of(leaps, "2016-02-30T00:00:00 UTC") == (:malformed, false)
+}
+
+test "a well-formed time is refused if its scale doesn't have it" {
+  leaps = real_table()
+  expect refusal_of(leaps, "2015-12-31T23:59:60Z") == (:no_such_label, false)
+  expect refusal_of(leaps, "2016-12-31T23:59:60 TT") == (:no_such_label, false)
+  expect refusal_of(leaps, "2016-12-31T23:59:59 smeared:other") == (:unknown_smear, false)
+  expect refusal_of(leaps, "1971-12-31T23:59:60 UTC") == (:before_table, false)
+  expect refusal_of(leaps, "9999-12-31T23:59:59-08:00") == (:out_of_range, false)
+  expect refusal_of(leaps, "0000-01-01T00:00:00+09:00 TAI") == (:out_of_range, false)
 }
 
 type MinuteOfDay = Int where 0 <= it < 24 * 60
