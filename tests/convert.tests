@@ -1,3 +1,5 @@
+// Conversions among uniform and civil scales, and the labels that those scales have.
+
 import leaptime { Refusal, Scale }
 import ./helpers { converted, label }
 import ./sample_tables { leap_dates, real_table, table_with_removal }

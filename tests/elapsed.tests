@@ -1,3 +1,5 @@
+// The time between two instants.
+
 import leaptime { Label, Scale }
 import ./helpers { label }
 import ./sample_tables { real_table, table_with_removal }
@@ -16,14 +18,14 @@ test elapsed {
   label("0000-01-01", 0, 0, 0), label("9999-12-31", 23, 59, 59, 5), :tt  => "315569519999.000000005 s"
 }
 
-test "the two instants may be on different scales" {
+test "time is measured between instants on different scales" {
   leaps = real_table()
   observatory = leaps.instant(label("2016-12-31", 23, 59, 60), :utc)
   satellite = leaps.instant(label("2017-01-01", 0, 0, 17, 250), :gps)
   expect leaps.elapsed(observatory, satellite).nanos == 250
 }
 
-test "a removed second isn't counted" {
+test "elapsed time doesn't count a removed second" {
   leaps = table_with_removal()
   before = leaps.instant(label("2020-06-30", 23, 59, 58), :utc)
   after = leaps.instant(label("2020-07-01", 0, 0, 0), :utc)

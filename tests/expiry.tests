@@ -1,4 +1,6 @@
-import leaptime { Leap, LeapTable, Refusal, Scale, Smear, noon_to_noon }
+// Which answers are provisional, and what a newer table does with them.
+
+import leaptime { Leap, LeapTable, Refusal, Scale, Smear, Window, noon_to_noon }
 import ./helpers { converted, date, label }
 import ./sample_tables { real_table }
 
@@ -81,7 +83,7 @@ test "where civil or smeared time ends is provisional" {
   }
 }
 
-test "refusing a provisional instant is provisional too" {
+test "refusing a provisional instant is provisional" {
   older =
     LeapTable.new(date("2017-01-01"), 37, [Leap { date: date("2020-06-30") }], date("2018-01-01"))
   guess = older.parse("2020-06-30T23:59:60Z")
@@ -91,4 +93,17 @@ test "refusing a provisional instant is provisional too" {
   expect newer.parse("{guess}") fails Refusal { reason: :no_such_label, is_provisional: true }
   expect newer.elapsed(guess, firm) fails Refusal { is_provisional: true, .. }
   expect newer.elapsed(firm, guess) fails Refusal { is_provisional: true, .. }
+}
+
+test "a wider window for a newly announced leap second leaves earlier answers alone" {
+  (start, day) = (date("2017-01-01"), date("2026-12-31"))
+  smear = Smear { name: "a", window: Window { seconds_before: 1000, seconds_after: 0 } }
+  widened = Smear { ..smear, exceptions: Map.of_pairs([(day, noon_to_noon)]) }
+  older = LeapTable.new(start, 37, [], date("2026-06-28"), [smear])
+  newer = LeapTable.new(start, 37, [Leap { date: day }], date("2027-06-28"), [widened])
+
+  (from, to) = each((Scale.utc, Scale.smeared("a")), (Scale.smeared("a"), Scale.utc))
+  morning = label("2017-01-01", 6, 0, 0)
+  expect converted(older, morning, from, to) == "2017-01-01T06:00:00 {to}"
+  expect converted(newer, morning, from, to) == "2017-01-01T06:00:00 {to}"
 }

@@ -1,3 +1,5 @@
+// Writing RFC 3339 text.
+
 import leaptime { Decimals, Instant, Label, Leap, LeapTable, Refusal, Scale }
 import ./helpers { date }
 import ./sample_tables { real_table, table_with_removal, usual_table }
@@ -26,12 +28,12 @@ test written {
   "jd 2457754.3127 TT", 1                => "2016-12-31T19:29:09.1Z"
 }
 
-test "only 0 to 9 decimals can be asked for" {
+test "RFC 3339 text can have only 0 to 9 decimals" {
   expect Decimals.of(each(-1, 10)) is none
   expect Decimals.of(each(0, 9)) is not none
 }
 
-test "rounding goes into an inserted second, and out of it" {
+test "RFC 3339 text rounds into an inserted second, and out of it" {
   expect written("2016-12-31T23:59:59.9996Z", 3) == "2016-12-31T23:59:60.000Z"
   expect written("2016-12-31T23:59:59.5Z", 0) == "2016-12-31T23:59:60Z"
   expect written("2016-12-31T23:59:60.2504Z", 3) == "2016-12-31T23:59:60.250Z"
@@ -39,19 +41,19 @@ test "rounding goes into an inserted second, and out of it" {
   expect written("2016-12-31T23:59:60.9995Z", 3) == "2017-01-01T00:00:00.000Z"
 }
 
-test "rounding skips a removed second" {
+test "RFC 3339 text skips a removed second as it rounds" {
   leaps = table_with_removal()
   expect written_by(leaps, "2020-06-30T23:59:58.9994Z", 3) == "2020-06-30T23:59:58.999Z"
   expect written_by(leaps, "2020-06-30T23:59:58.9995Z", 3) == "2020-07-01T00:00:00.000Z"
 }
 
-test "a half goes later before 1970 too" {
+test "RFC 3339 text rounds a half later, even before 1970" {
   leaps = LeapTable.new(date("0000-01-01"), -5, [], expires: date("1970-01-01"))
   expect written_by(leaps, "0000-01-01T00:00:00.05Z", 1) == "0000-01-01T00:00:00.1Z"
   expect written_by(leaps, "0000-01-01T00:00:00.049999999Z", 1) == "0000-01-01T00:00:00.0Z"
 }
 
-test "an instant is refused as its conversion is, before any rounding" {
+test "RFC 3339 text is refused as its conversion is, before any rounding" {
   leaps = usual_table()
   decimals = each(0..=9)
   early = leaps.parse(each("2010-01-01T00:00:00 TAI", "2015-07-01T00:00:35.999999999 TAI"))
@@ -64,7 +66,7 @@ test "an instant is refused as its conversion is, before any rounding" {
   expect leaps.rfc3339(foreign, decimals) fails Refusal { reason: :unknown_smear, .. }
 }
 
-test "rounding into the year 10000 is out of range, unless 9999 gains a second" {
+test "RFC 3339 text can't round into the year 10000, but can into a second 60 before it" {
   last = "9999-12-31T23:59:59.9995Z"
   expect written(last, 3) fails Refusal { reason: :out_of_range, is_provisional: true }
   expect written(last, 4) == "9999-12-31T23:59:59.9995Z (provisional)"
@@ -74,14 +76,14 @@ test "rounding into the year 10000 is out of range, unless 9999 gains a second" 
   expect written_by(longer, last, 3) == "9999-12-31T23:59:60.000Z (provisional)"
 }
 
-test "text is marked if its conversion is, or if it rounds up to the expiry" {
+test "RFC 3339 text is provisional if its conversion is, or if it rounds up to the expiry" {
   expect written("2026-06-27T23:59:59.9994Z", 3) == "2026-06-27T23:59:59.999Z"
   expect written("2026-06-27T23:59:59.9995Z", 3) == "2026-06-28T00:00:00.000Z (provisional)"
   expect written("2030-01-01T00:00:37 TAI", 0) == "2030-01-01T00:00:00Z (provisional)"
   expect written("2020-01-01T00:00:37 TAI (provisional)", 0) == "2020-01-01T00:00:00Z (provisional)"
 }
 
-test "a caller can have the mark apart from the text" {
+test "a caller can have provisional RFC 3339 text without its mark" {
   leaps = usual_table()
   plan = leaps.rfc3339(leaps.parse("2030-01-01T00:00:37 TAI"), 3)
   expect plan.is_provisional and plan.without_mark() == "2030-01-01T00:00:00.000Z"
@@ -103,7 +105,7 @@ fn check_spelling(leaps: LeapTable, start: Instant) {
   }
 }
 
-test "any instant's text has its decimals, and reads back" (label: Label) {
+test "any instant's RFC 3339 text has its decimals, and reads back" (label: Label) {
   leaps = real_table()
   for scale in [Scale.utc, :tt, :smeared("noon")] {
     start = leaps.instant(label, scale) catch _ { continue }
@@ -112,7 +114,7 @@ test "any instant's text has its decimals, and reads back" (label: Label) {
   }
 }
 
-test "the text has its decimals and reads back at the edges too" {
+test "RFC 3339 text has its decimals and reads back at a table's start, leap second and end" {
   leaps = real_table()
   second = each("1972-01-01T00:00:00", "2016-12-31T23:59:60", "9999-12-31T23:59:59")
   check_spelling(leaps, leaps.parse("{second}{each("", ".000000001", ".9995", ".999999999")}Z"))

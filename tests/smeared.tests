@@ -1,4 +1,6 @@
-import leaptime { Label, Leap, LeapTable, Scale, Smear, SmearError, Window, noon_to_noon }
+// Conversions to and from smeared scales.
+
+import leaptime { Label, Leap, LeapTable, Scale, Smear, Window, noon_to_noon }
 import ./helpers { converted, date, label }
 import ./sample_tables { real_table, table_with_removal }
 
@@ -100,11 +102,6 @@ test "an exception may be for a leap second on the table's first day" {
     == "2016-12-31T23:59:59.999 UTC"
 }
 
-test "two smears can't share a name" {
-  smear = Smear { name: "a", window: noon_to_noon }
-  expect table_with([smear, smear]) fails SmearError { name: "a", problem: :name_taken }
-}
-
 // Without the guessed leap second, the clock would already show its first reading.
 test "where a smeared scale starts is provisional if it depends on a guess" {
   day = date("2030-06-30")
@@ -128,17 +125,4 @@ test "a smeared scale starts as its usual window closes, whatever its exceptions
     expect converted(leaps, label("2017-01-01", 1, 0, 0), from, to) == "2017-01-01T01:00:00 {to}"
     expect converted(leaps, label("2017-01-01", 12, 0, 0), from, to) == "2017-01-01T12:00:00 {to}"
   }
-}
-
-test "a wider window for a newly announced leap second leaves earlier answers alone" {
-  (start, day) = (date("2017-01-01"), date("2026-12-31"))
-  smear = Smear { name: "a", window: Window { seconds_before: 1000, seconds_after: 0 } }
-  widened = Smear { ..smear, exceptions: Map.of_pairs([(day, noon_to_noon)]) }
-  older = LeapTable.new(start, 37, [], date("2026-06-28"), [smear])
-  newer = LeapTable.new(start, 37, [Leap { date: day }], date("2027-06-28"), [widened])
-
-  (from, to) = each((Scale.utc, Scale.smeared("a")), (Scale.smeared("a"), Scale.utc))
-  morning = label("2017-01-01", 6, 0, 0)
-  expect converted(older, morning, from, to) == "2017-01-01T06:00:00 {to}"
-  expect converted(newer, morning, from, to) == "2017-01-01T06:00:00 {to}"
 }

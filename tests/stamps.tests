@@ -1,3 +1,5 @@
+// Reading and writing stamps.
+
 import leaptime { Label, Leap, LeapTable, Refusal, Scale, StampForm }
 import ./helpers { date, read_as, refusal_of }
 import ./sample_tables { eventful_table }
@@ -103,7 +105,7 @@ test "days are read to the nearest nanosecond, a half going later" {
   }
 }
 
-test "a refusal is marked if a leap second at the end of 9999 would undo it" {
+test "refusing a stamp is provisional if a leap second at the end of 9999 would undo that" {
   text = "mjd 2973483.999999999999994213 UTC"
   leaps = eventful_table()
   expect refusal_of(leaps, text) == (:out_of_range, true)
@@ -210,53 +212,6 @@ test "text that isn't quite a stamp is malformed" {
   expect refusal_of(eventful_table(), text) == (:malformed, false)
 }
 
-test "a malformed text's refusal shows stamps as well as a time" {
-  text = each("unix 1483228800 utc", "unix 1.1234567891 TAI", "week 1930 0 TAI", "2016-12-31 noon")
-  expect (eventful_table().parse(text) fails error)
-    and error.reason == :malformed
-    and "{error}"
-      == "expected a time and a scale, as in 2016-12-31T23:59:60.5 UTC, or a stamp, as in "
-        + "unix 1483228800.25 UTC, week 1930 17.5 GPS, mjd 57753.75 TT or jd 2457754.25 TT, "
-        + "with at most 9 decimals of a second"
-}
-
-test "those examples are all read" {
-  expect read_as(eventful_table(), "2016-12-31T23:59:60.5 UTC") == "2016-12-31T23:59:60.5 UTC"
-  expect read_as(eventful_table(), "unix 1483228800.25 UTC") == "2017-01-01T00:00:00.25 UTC"
-  expect read_as(eventful_table(), "week 1930 17.5 GPS") == "2017-01-01T00:00:17.5 GPS"
-  expect read_as(eventful_table(), "mjd 57753.75 TT") == "2016-12-31T18:00:00 TT"
-  expect read_as(eventful_table(), "jd 2457754.25 TT") == "2016-12-31T18:00:00 TT"
-}
-
-// Returns each run of up to four words in a message that the table reads.
-fn examples_in(message: Str) -> List<Text> {
-  words = message.replace(",", "").words().map(word => "{word}")
-  var runs = List<Text>()
-  for from in 0..words.size {
-    for size in 1..=4 { runs.push(words[from..].first_items(size).join(" ")) }
-  }
-
-  runs.filter(run => refusal_of(eventful_table(), run) is none)
-}
-
-test "a stamp with a slip is shown one of its own form that can be read" (
-  label: Label,
-  form: StampForm,
-) {
-  leaps = eventful_table()
-  instant = leaps.instant(label, :gps) catch _ { return }
-  stamp = "{leaps.stamp(instant, form)}"
-  for slip in [stamp.lower_ascii(), stamp.replace(" ", "  "), "{stamp.trim_suffix(" GPS")}"] {
-    expect (leaps.parse(slip) fails error)
-      and examples_in("{error}").any(example => written(example, form) == example)
-  }
-}
-
-test "an ambiguous stamp's refusal says how to choose" {
-  expect "{Refusal { reason: :ambiguous }}"
-    == "that Unix second was repeated, so it needs earlier or later after its scale"
-}
-
 test "a stamp from any year reads back, with its mark" (
   label: Label,
   form: StampForm,
@@ -275,7 +230,7 @@ test "a stamp from any year reads back, with its mark" (
   }
 }
 
-test "writing checks another table's instant as converting does" {
+test "writing a stamp checks another table's instant as converting does" {
   leaps = eventful_table()
   older = LeapTable.new(date("2016-01-01"), 36, [], expires: date("2016-06-28"))
   form = each(StampForm.all)

@@ -1,9 +1,9 @@
 // Which tables are accepted, and how the published leap-seconds.list becomes one.
 
-import leaptime { Adjustment, Label, Leap, LeapTable }
+import leaptime { Adjustment, Label, Leap, LeapTable, SmearError }
 import time { Date, DayNumber }
 import ./helpers { date, inserted, removed }
-import ./sample_tables { leap_dates, table_from_2015 }
+import ./sample_tables { cloud, leap_dates, table_from_2015 }
 
 fn table_from_1972(leaps: [Leap]) -> LeapTable {
   LeapTable.new(date("1972-01-01"), 10, leaps, date("2026-06-28"))
@@ -23,7 +23,7 @@ test "a leap second with the published list's date is refused" {
     == "2017-01-01T12:00:37 TAI"
 }
 
-test "so is a removed one, a guess, or one on the start, if it's dated a first" {
+test "a leap second dated a first is refused even if it's removed, a guess, or on the start" {
   leap = each(removed("2020-03-01"), inserted("2030-07-01"), inserted("2015-07-01"))
   expect (table_from_2015([inserted("2016-12-31"), leap]) fails error)
     and "{error}" == day_late_message("{leap.date}")
@@ -45,6 +45,13 @@ test "a leap second may be rehearsed on another day, and a table may start and e
 test "a table is taken at its word before 1972" {
   leaps = LeapTable.new(date("1970-01-01"), 10, [inserted("2016-12-31")], date("2026-06-28"))
   expect in_tai(leaps, "unix 0 UTC") == "1970-01-01T00:00:10 TAI"
+}
+
+test "two smears can't share a name" {
+  expect table_from_2015([inserted("2016-12-31")], smears: [cloud, cloud]) fails SmearError {
+    name: "cloud",
+    problem: :name_taken,
+  }
 }
 
 type Months = Int where 1 <= it <= 30

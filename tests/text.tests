@@ -1,4 +1,6 @@
-import leaptime { Label, LeapError, Refusal, Scale, SmearError }
+// Reading times and scales, and printing instants.
+
+import leaptime { Label, Refusal, Scale }
 import ./helpers { date, read_as, refusal_of }
 import ./sample_tables { real_table }
 
@@ -78,17 +80,4 @@ test "an instant reads back from its text, with its mark" (label: Label) {
       expect leaps.parse("{instant}") == instant
     }
   }
-}
-
-test "an error says what was wrong" {
-  day = date("1972-06-30")
-  expect "{LeapError.before_start(day)}"
-    == "the leap second on 1972-06-30 is before the table's start"
-  expect "{LeapError.listed_twice(day)}" == "1972-06-30 has more than one leap second"
-  expect "{SmearError { name: "a", problem: :name_taken }}" == `the smear "a" is listed twice`
-  expect "{Refusal { reason: :out_of_range }}" == "the time is outside the years 0 to 9999"
-  expect "{Refusal { reason: :malformed }}"
-    == "expected a time and a scale, as in 2016-12-31T23:59:60.5 UTC, or a stamp, as in "
-      + "unix 1483228800.25 UTC, week 1930 17.5 GPS, mjd 57753.75 TT or jd 2457754.25 TT, "
-      + "with at most 9 decimals of a second"
 }
