@@ -1,8 +1,8 @@
 // Which answers are provisional, and what a newer table does with them.
 
 import leaptime { Leap, LeapTable, Refusal, Scale, Smear, Window, noon_to_noon }
-import ./helpers { converted, date, label }
-import ./sample_tables { real_table }
+import ./helpers { converted, date, inserted, label, read_as, refusal_of }
+import ./sample_tables { cloud, real_table, table_from_2015, usual_table }
 
 test "a conversion is provisional from the start of the expiry date, unless it stays uniform" {
   leaps = real_table()
@@ -23,6 +23,19 @@ test "refusing a second 60 is provisional only on UTC, and from the expiry date 
     == "that time scale has no such second (provisional)"
   expect converted(leaps, label("2026-06-28", 23, 59, 60), :gps, :utc)
     == "that time scale has no such second"
+}
+
+test "refusing a second 60 on the first of a month is provisional past the expiry" {
+  leaps = usual_table()
+  expect refusal_of(leaps, "2020-07-01T23:59:60Z") == (:no_such_label, false)
+  expect refusal_of(leaps, "2030-07-01T23:59:60Z") == (:no_such_label, true)
+}
+
+test "refusing an unknown smear is provisional only if the text has the mark" {
+  leaps = usual_table()
+  text = "2030-01-01T00:00:00 smeared:nope"
+  expect refusal_of(leaps, text) == (:unknown_smear, false)
+  expect refusal_of(leaps, "{text} (provisional)") == (:unknown_smear, true)
 }
 
 test "the mark survives a trip through uniform scales" {
@@ -106,4 +119,25 @@ test "a wider window for a newly announced leap second leaves earlier answers al
   morning = label("2017-01-01", 6, 0, 0)
   expect converted(older, morning, from, to) == "2017-01-01T06:00:00 {to}"
   expect converted(newer, morning, from, to) == "2017-01-01T06:00:00 {to}"
+}
+
+test "a newer table may read a stamp differently, which tagging its old label again doesn't show" {
+  stamp = "unix 1798761599.5 UTC later"
+  stale = usual_table().parse(stamp)
+  expect "{stale}" == "2026-12-31T23:59:59.5 UTC (provisional)"
+
+  newer = table_from_2015([inserted("2016-12-31"), inserted("2026-12-31")], expires: "2027-06-28")
+  expect read_as(newer, stamp) == "2026-12-31T23:59:60.5 UTC"
+  expect "{newer.instant(stale.label, stale.scale)}" == "2026-12-31T23:59:59.5 UTC"
+}
+
+// This is the limit that README.md gives.
+test "a new window that opens over a day early can change an answer that wasn't provisional" {
+  two_days = Window { seconds_before: 172_800, seconds_after: 0 }
+  widened = Smear { ..cloud, exceptions: Map.of_pairs([(date("2026-06-28"), two_days)]) }
+  newer = table_from_2015([inserted("2016-12-31"), inserted("2026-06-28")], "2027-06-28", [widened])
+
+  shown = label("2026-06-27", 23, 0, 0)
+  expect converted(usual_table(), shown, :smeared("cloud"), :utc) == "2026-06-27T23:00:00 UTC"
+  expect converted(newer, shown, :smeared("cloud"), :utc) == "2026-06-27T23:00:00.479166667 UTC"
 }

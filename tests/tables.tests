@@ -2,7 +2,7 @@
 
 import leaptime { Adjustment, Label, Leap, LeapTable, SmearError }
 import time { Date, DayNumber }
-import ./helpers { date, inserted, removed }
+import ./helpers { converted, date, inserted, label, refusal_of, removed }
 import ./sample_tables { cloud, leap_dates, table_from_2015 }
 
 fn table_from_1972(leaps: [Leap]) -> LeapTable {
@@ -45,6 +45,13 @@ test "a leap second may be rehearsed on another day, and a table may start and e
 test "a table is taken at its word before 1972" {
   leaps = LeapTable.new(date("1970-01-01"), 10, [inserted("2016-12-31")], date("2026-06-28"))
   expect in_tai(leaps, "unix 0 UTC") == "1970-01-01T00:00:10 TAI"
+}
+
+test "a table may expire before it starts" {
+  leaps = table_from_2015([inserted("2016-12-31")], expires: "2015-01-01")
+  expect in_tai(leaps, "2015-07-01T00:00:00Z") == "2015-07-01T00:00:36 TAI (provisional)"
+  expect converted(leaps, label("2015-07-01", 0, 0, 36), :tai, :gps) == "2015-07-01T00:00:17 GPS"
+  expect refusal_of(leaps, "2015-03-01T00:00:00Z") == (:before_table, false)
 }
 
 test "two smears can't share a name" {

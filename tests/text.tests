@@ -2,7 +2,7 @@
 
 import leaptime { Label, Refusal, Scale }
 import ./helpers { date, read_as, refusal_of }
-import ./sample_tables { real_table }
+import ./sample_tables { real_table, usual_table }
 
 test "a time is read with its scale or its zone" {
   leaps = real_table()
@@ -21,6 +21,21 @@ test "a time is read as provisional if it has the mark, or is past the expiry" {
   expect read_as(leaps, "2030-01-01T00:00:37 TAI") == "2030-01-01T00:00:37 TAI"
   expect read_as(leaps, "2030-01-01T00:00:37 TAI (provisional)")
     == "2030-01-01T00:00:37 TAI (provisional)"
+}
+
+test "a text may end with one mark, after a space, and malformed text isn't provisional" {
+  leaps = usual_table()
+  expect read_as(leaps, "2020-01-01T00:00:00Z (provisional)")
+    == "2020-01-01T00:00:00 UTC (provisional)"
+
+  text = each(
+    "2020-01-01T00:00:00Z (provisional) (provisional)",
+    "2020-01-01T00:00:00Z(provisional)",
+    "2020-01-01T00:00:00 (provisional)",
+    "unix 1e9 UTC (provisional)",
+  )
+
+  expect refusal_of(leaps, text) == (:malformed, false)
 }
 
 test "text that isn't a time and a scale is malformed" {
@@ -80,4 +95,10 @@ test "an instant reads back from its text, with its mark" (label: Label) {
       expect leaps.parse("{instant}") == instant
     }
   }
+}
+
+test "a scale is read only as it's printed" {
+  expect Scale.parse("TT") == :tt
+  expect Scale.parse("smeared:cloud") == :smeared("cloud")
+  expect Scale.parse(each("utc", "Z", "smeared:", "smeared:a b")) is none
 }
