@@ -3,16 +3,16 @@ part of label
 // Reads a label as it's printed, or as RFC 3339 writes one. A zone such as +09:00 is taken off, so
 // 2017-01-01T08:59:60+09:00 gives 2016-12-31T23:59:60. Returns none for anything else, which
 // includes a fraction that's finer than a nanosecond.
-pub fn Label.parse(text: Str) -> Label? { (try Parsed.of(text)).label() }
+pub fn Label.parse(text: Str) -> Label? { (try UnboundedLabel.parse(text)).label() }
 
 // A well-formed time with its zone taken off, which may have moved it outside the years 0 to 9999.
-pub type Parsed { day: Int, nanos: NanosOfDay }
+pub type UnboundedLabel { day: Int, nanos: NanosOfDay }
 
 // Returns none outside the years 0 to 9999.
-pub fn Parsed.label(self) -> Label? { Label { day: try DayNumber.of(@day), nanos: @nanos } }
+pub fn UnboundedLabel.label(self) -> Label? { Label { day: try DayNumber.of(@day), nanos: @nanos } }
 
 // Returns none if the text is malformed.
-pub fn Parsed.of(text: Str) -> Parsed? {
+pub fn UnboundedLabel.parse(text: Str) -> UnboundedLabel? {
   (local, zone) = cut_zone(text.bytes)
   if local.size < 19 or local[10] is not 'T' | 't' | ' ' or local[16] != ':' { return none }
   date = try Date.parse(local[..10])
@@ -27,7 +27,10 @@ pub fn Parsed.of(text: Str) -> Parsed? {
     try parse_fraction(local[19..]),
   )
 
-  Parsed { day: on_local_date.day + minute.floor_div(minutes_per_day), nanos: on_local_date.nanos }
+  UnboundedLabel {
+    day: on_local_date.day + minute.floor_div(minutes_per_day),
+    nanos: on_local_date.nanos,
+  }
 }
 
 // Says whether a label's text ends with Z, or with a zone such as +09:00.

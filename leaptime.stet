@@ -9,6 +9,8 @@
 pub module
 
 part instant
+part refusal
+part parse
 part stamp
 part stamp_text
 part rfc3339
@@ -30,7 +32,7 @@ must not panic
 import time { Date, DayNumber }
 import ./civil { Calendar, DayLength }
 import ./fixed_point { Parts, Unit }
-import ./label as labels { Parsed, nanos_per_day, nanos_per_second, seconds_per_day }
+import ./label as labels { UnboundedLabel, nanos_per_day, nanos_per_second, seconds_per_day }
 import ./ramp
 import ./smear as smearing { Clock }
 

@@ -51,11 +51,6 @@ pub fn LeapTable.stamp(self, instant: Instant, form: StampForm) -> Stamp fails R
   Stamp { form, number: number_in_1970(form) + since_1970, scale, showing, is_provisional }
 }
 
-fn LeapTable.read_stamp(self, stamp: Stamp) -> Instant fails Refusal {
-  label = @label_of_stamp(stamp) catch e { fail e.marked_if(stamp.is_provisional) }
-  @marked_instant(label, stamp.scale, stamp.is_provisional)
-}
-
 fn LeapTable.label_of_stamp(self, stamp: Stamp) -> Label fails Refusal {
   since_1970 = stamp.number - number_in_1970(stamp.form)
   match stamp.form {

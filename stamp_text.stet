@@ -16,9 +16,9 @@ Stamp is Shown {
   }
 }
 
-// Returns none if the text is malformed.
-fn Stamp.parse(text: Str) -> Stamp? {
-  (form_name, rest) = text.trim_suffix(provisional_mark).cut(' ')
+// Reads a stamp whose mark has been cut off. Returns none if the text is malformed.
+fn Stamp.parse(text: Str, is_provisional: Bool) -> Stamp? {
+  (form_name, rest) = text.cut(' ')
   form = try StampForm.from_name(form_name)
   (tagged, showing) = cut_showing(try rest)
   (digits, scale_name) = tagged.cut_last(' ')
@@ -31,7 +31,7 @@ fn Stamp.parse(text: Str) -> Stamp? {
     :mjd | :jd => fixed_point.parse(digits, :day)
   }
 
-  Stamp { form, number, scale, showing, is_provisional: text.ends_with(provisional_mark) }
+  Stamp { form, number, scale, showing, is_provisional }
 }
 
 fn cut_showing(text: Str) -> (Str, Showing?) {

@@ -153,11 +153,12 @@ pub proof fn unmarked_text_stands(
     newer.parse(text) fails again and again.reason == refusal.reason
   }
 
-  if parse_tagged(text.trim_suffix(provisional_mark)) is some((parsed, scale)) {
-    if parsed.label() is some(label) {
+  (bare, is_provisional) = cut_mark(text)
+  if parse_time(bare) is some((unbounded, scale)) {
+    if unbounded.label() is some(label) {
       unmarked_instant_stands(older, old_smears, newer, new_smears, label, scale)
     }
-  } else if Stamp.parse(text) is some(stamp) {
+  } else if Stamp.parse(bare, is_provisional) is some(stamp) {
     read_stamp_stands(older, old_smears, newer, new_smears, stamp)
   }
 }

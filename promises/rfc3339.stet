@@ -103,7 +103,7 @@ pub proof fn rfc3339_reads_back(leaps: LeapTable, start: Instant) {
   nine_decimals_are_exact(leaps, start)
   if leaps.rfc3339(start, 9) returns answer {
     text_spells_label(answer)
-    spelled_is_tagged(answer.without_mark(), answer.label)
+    spelled_is_utc_time(answer.without_mark(), answer.label)
     mark_comes_off(answer)
   }
 }

@@ -71,7 +71,9 @@ pub proof fn stamps_follow_time(leaps: LeapTable, a: Instant, b: Instant, form: 
 
 // Once a text is found to spell a stamp, `parse` gives just what `read_stamp` does.
 pub proof fn parse_reads_stamps(leaps: LeapTable, text: Str, stamp: Stamp) {
-  require Stamp.parse(text) == stamp, parse_tagged(text.trim_suffix(" (provisional)")) is none
+  spec bare = text.trim_suffix(" (provisional)")
+
+  require Stamp.parse(bare, text.ends_with(" (provisional)")) == stamp, parse_time(bare) is none
 
   claim if leaps.read_stamp(stamp) returns instant { leaps.parse(text) == instant }
   claim if leaps.read_stamp(stamp) fails refusal {

@@ -20,7 +20,7 @@ pub spec fn spells(text: [u8], label: Label) -> Bool {
 pub proof fn spelled_is_read(text: Str, label: Label) {
   require spells(text.bytes, label)
 
-  claim Parsed.of(text) is some(parsed) and parsed.label() == label
+  claim UnboundedLabel.parse(text) is some(unbounded) and unbounded.label() == label
 
   local = text.bytes[..29]
   prove cut_zone(text.bytes).0 == local

@@ -16,16 +16,18 @@ proof fn text_spells_label(answer: Rfc3339) {
   number_reads_back(label.nanosecond(), 9)
 }
 
-proof fn spelled_is_tagged(text: Str, label: Label) {
+proof fn spelled_is_utc_time(text: Str, label: Label) {
   require labels.spells(text.bytes, label)
 
-  claim parse_tagged(text) is some((parsed, scale)) and parsed.label() == label and scale == :utc
+  claim parse_time(text) is some((unbounded, scale))
+    and unbounded.label() == label
+    and scale == :utc
 
   labels.spelled_is_read(text, label)
   prove every c in text.bytes { c != ' ' }
 }
 
 proof fn mark_comes_off(answer: Rfc3339) {
-  claim answer.text().trim_suffix(provisional_mark) == answer.without_mark()
-  claim answer.text().ends_with(provisional_mark) == answer.is_provisional
+  claim cut_mark(answer.text()).0 == answer.without_mark()
+  claim cut_mark(answer.text()).1 == answer.is_provisional
 }
