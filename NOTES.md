@@ -8,7 +8,7 @@ None.
 2. My instants keep their order. No single conversion reverses two of them, though they may tie on a smeared scale. Within one form and scale, a later instant never gets a smaller stamp, except from `earlier` to `later` within one repeated second.
 3. The time between two instants counts every leap second between them, once.
 4. A label that never existed is refused, and one that did is read and printed as it was. A stamp that could name two instants is never guessed at.
-5. Any answer that depends on dates past my table's expiry is provisional. So a newer table never changes any other answer, not even a stamp that's read or written, within the limit that README.md gives.
+5. Any answer that depends on dates past my table's expiry is provisional. So a newer table never changes a firm answer, including a stamp that's read or written, within the limit that README.md gives.
 6. A smeared clock agrees with civil time outside its windows, and never jumps inside one.
 7. RFC 3339 text always has exactly the number of decimals that I asked for.
 8. A table with a leap second dated the first of a month is never accepted.

@@ -3,6 +3,9 @@
 // Every answer goes through an instant's position, which is the number of nanoseconds since
 // 1970-01-01T00:00:00 TAI.
 //
+// An answer is provisional if it depends on dates past the table's expiry, and is otherwise firm.
+// The mark is the text " (provisional)" that a provisional answer prints with.
+//
 // promises/ has what's proved about several calls together, for every table and instant, with a
 // file for each subject. proofs/ has the lemmas behind them.
 
@@ -89,26 +92,30 @@ pub fn LeapTable.new(
 pub fn LeapTable.instant(self, label: Label, take scale: Scale) -> Instant fails Refusal {
   claim if succeeds { result.label == label and result.scale == old scale }
   claim if succeeds {
-    result.is_provisional == @is_past_expiry(label, result.scale)
+    result.is_provisional == @is_provisional_at(label, result.scale)
   }
 
   _ = @position(label, scale)
-  Instant { label, is_provisional: @is_past_expiry(label, scale), scale }
+  Instant { label, is_provisional: @is_provisional_at(label, scale), scale }
 }
 
 // Returns the same instant on another scale. Inside a smearing window, that's rounded to the
 // nanosecond.
 pub fn LeapTable.convert(self, instant: Instant, take to: Scale) -> Instant fails Refusal {
-  spec is_unsure = instant.is_provisional or @is_past_expiry(instant.label, instant.scale)
+  spec is_from_provisional =
+    instant.is_provisional or @is_provisional_at(instant.label, instant.scale)
   claim if succeeds {
-    result.is_provisional == (is_unsure or @is_past_expiry(result.label, result.scale))
+    result.is_provisional == (is_from_provisional or @is_provisional_at(result.label, result.scale))
   }
 
-  claim if fails refusal and is_unsure { refusal.is_provisional }
+  claim if fails refusal and is_from_provisional { refusal.is_provisional }
 
-  is_in_doubt = @doubts(instant)
-  label = @relabel(instant.label, instant.scale, to) catch e { fail e.marked_if(is_in_doubt) }
-  Instant { label, is_provisional: is_in_doubt or @is_past_expiry(label, to), scale: to }
+  is_provisional = @treats_as_provisional(instant)
+  label = @relabel(instant.label, instant.scale, to) catch e {
+    fail e.provisional_if(is_provisional)
+  }
+
+  Instant { label, is_provisional: is_provisional or @is_provisional_at(label, to), scale: to }
 }
 
 // Returns the time that passed between two instants, on any scales. It's negative if `to` is
@@ -118,19 +125,22 @@ pub fn LeapTable.elapsed(self, from: Instant, to: Instant) -> Elapsed fails Refu
     result.is_provisional
       == (from.is_provisional
         or to.is_provisional
-        or @is_past_expiry(from.label, from.scale)
-        or @is_past_expiry(to.label, to.scale))
+        or @is_provisional_at(from.label, from.scale)
+        or @is_provisional_at(to.label, to.scale))
   }
 
-  // A refusal has the mark of the instant that was refused.
+  // Refusing a provisional instant is provisional.
   spec is_from_valid = @instant(from.label, from.scale) succeeds
   claim if fails refusal and (if is_from_valid { to.is_provisional } else { from.is_provisional }) {
     refusal.is_provisional
   }
 
-  start = @position(from.label, from.scale) catch e { fail e.marked_if(from.is_provisional) }
-  end = @position(to.label, to.scale) catch e { fail e.marked_if(to.is_provisional) }
-  Elapsed { nanos: end - start, is_provisional: @doubts(from) or @doubts(to) }
+  start = @position(from.label, from.scale) catch e { fail e.provisional_if(from.is_provisional) }
+  end = @position(to.label, to.scale) catch e { fail e.provisional_if(to.is_provisional) }
+  Elapsed {
+    nanos: end - start,
+    is_provisional: @treats_as_provisional(from) or @treats_as_provisional(to),
+  }
 }
 
 fn LeapTable.relabel(self, label: Label, from: Scale, to: Scale) -> Label fails Refusal {
@@ -140,12 +150,15 @@ fn LeapTable.relabel(self, label: Label, from: Scale, to: Scale) -> Label fails 
   if from == to { label } else { @label_at(position, to) }
 }
 
-// An unmarked instant may have come from a table that expires later than this one.
-fn LeapTable.doubts(self, instant: Instant) -> Bool {
-  instant.is_provisional or @is_past_expiry(instant.label, instant.scale)
+// A firm instant may have come from a table that expires later than this one.
+fn LeapTable.treats_as_provisional(self, instant: Instant) -> Bool {
+  instant.is_provisional or @is_provisional_at(instant.label, instant.scale)
 }
 
-fn LeapTable.is_past_expiry(self, label: Label, scale: Scale) -> Bool {
+// Says whether a leap second that this table doesn't know of could move a label. On UTC that's from
+// the start of the expiry date. On a smeared scale it can be days sooner, if a window opens more
+// than a day before its midnight.
+fn LeapTable.is_provisional_at(self, label: Label, scale: Scale) -> Bool {
   match scale {
     :tai | :gps | :tt => false
     :utc => label.day >= @expires.day_number()
@@ -161,8 +174,10 @@ fn LeapTable.position(self, label: Label, scale: Scale) -> Count fails Refusal {
     :tt => uniform_position(label, tt_lead)
     :utc => {
       if label.day < @calendar.first_day() { fail Refusal { reason: :before_table } }
-      @calendar.position(label)
-        else fail Refusal { reason: :no_such_label, is_provisional: @is_past_expiry(label, scale) }
+      @calendar.position(label) else fail Refusal {
+        reason: :no_such_label,
+        is_provisional: @is_provisional_at(label, scale),
+      }
     }
     :smeared(name) => {
       clock = @clock(name)

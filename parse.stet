@@ -6,7 +6,7 @@ part of leaptime
 // which is in UTC unless a scale follows it. Fails if its scale never showed that label, or showed
 // that stamp twice and the text doesn't say which.
 pub fn LeapTable.parse(self, text: Str) -> Instant fails Refusal {
-  // Whatever label and scale are read, they're checked and marked as `instant` would.
+  // Whatever label and scale are read, they're judged as `instant` would, and then by the mark.
   spec has_mark = text.ends_with(" (provisional)")
   claim if succeeds {
     result.is_provisional == (has_mark or @instant(result.label, result.scale).is_provisional)
@@ -42,18 +42,19 @@ fn LeapTable.read_time(
   is_provisional: Bool,
 ) -> Instant fails Refusal {
   label = unbounded.label() else fail Refusal { reason: :out_of_range, is_provisional }
-  @marked_instant(label, scale, is_provisional)
+  @read_label(label, scale, is_provisional)
 }
 
 fn LeapTable.read_stamp(self, stamp: Stamp) -> Instant fails Refusal {
-  label = @label_of_stamp(stamp) catch e { fail e.marked_if(stamp.is_provisional) }
-  @marked_instant(label, stamp.scale, stamp.is_provisional)
+  label = @label_of_stamp(stamp) catch e { fail e.provisional_if(stamp.is_provisional) }
+  @read_label(label, stamp.scale, stamp.is_provisional)
 }
 
-// Passes a text's mark on to its instant, or to the refusal.
-fn LeapTable.marked_instant(self, label: Label, take scale: Scale, is_marked: Bool) -> Instant
+// Tags a label that was found in a text. If the text was provisional, so is the instant or the
+// refusal.
+fn LeapTable.read_label(self, label: Label, take scale: Scale, is_provisional: Bool) -> Instant
     fails Refusal {
-  var instant = @instant(label, scale) catch e { fail e.marked_if(is_marked) }
-  if is_marked { instant.is_provisional = true }
+  var instant = @instant(label, scale) catch e { fail e.provisional_if(is_provisional) }
+  if is_provisional { instant.is_provisional = true }
   instant
 }

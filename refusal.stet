@@ -11,8 +11,8 @@ pub type Reason =
 // Why a table gave no answer. If it's provisional, a newer table might give one.
 pub data Refusal { reason: Reason, is_provisional: Bool = false }
 
-fn Refusal.marked_if(self, is_in_doubt: Bool) -> Refusal {
-  Refusal { ..self, is_provisional: @is_provisional or is_in_doubt }
+fn Refusal.provisional_if(self, condition: Bool) -> Refusal {
+  Refusal { ..self, is_provisional: @is_provisional or condition }
 }
 
 Refusal is Shown {

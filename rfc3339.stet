@@ -25,14 +25,14 @@ pub type Rfc3339 { label: Label, decimals: Decimals, pub readonly is_provisional
 Rfc3339 is Equal
 
 // Converts an instant to UTC, and rounds it to the nearest time with that many decimals, a half
-// going later. It's marked if the conversion is, or if it rounds up to the expiry.
+// going later. It's provisional if the conversion is, or if it rounds up to the expiry.
 pub fn LeapTable.rfc3339(self, instant: Instant, decimals: Decimals) -> Rfc3339 fails Refusal {
   utc = @convert(instant, :utc)
 
   // UTC and TAI begin their seconds together, so rounding the position rounds the label, and leaves
   // it to the calendar to say which second comes next.
   label = @label_at(round(@position(utc.label, :utc), decimals), :utc)
-  Rfc3339 { label, decimals, is_provisional: utc.is_provisional or @is_past_expiry(label, :utc) }
+  Rfc3339 { label, decimals, is_provisional: utc.is_provisional or @is_provisional_at(label, :utc) }
 }
 
 fn round(position: Count, decimals: Decimals) -> i128 {

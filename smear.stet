@@ -56,8 +56,8 @@ fn Smear.most_seconds_before(self) -> u32 {
   seconds
 }
 
-// The table says nothing of readings before `first_reading`, and can't be sure of those from
-// `first_provisional` on.
+// The table says nothing of readings before `first_reading`. Those from `first_provisional` on are
+// provisional.
 pub data Clock { ramps: Ramps, first_reading: Count, first_provisional: Count }
 
 pub fn Clock.new(smear: Smear, calendar: Calendar, expires: Date) -> Clock fails SmearError {
@@ -77,8 +77,8 @@ pub fn Clock.new(smear: Smear, calendar: Calendar, expires: Date) -> Clock fails
 
   // It may already be smearing one that's yet to be announced, which can come as soon as the expiry
   // date ends.
-  warning = max(Int(smear.most_seconds_before()) - seconds_per_day, 0)
-  first_provisional_second = expires.day_number() * seconds_per_day - warning
+  seconds_before_expiry = max(Int(smear.most_seconds_before()) - seconds_per_day, 0)
+  first_provisional_second = expires.day_number() * seconds_per_day - seconds_before_expiry
   Clock {
     ramps: lay_ramps(smear, calendar),
     first_reading: i128(first_second) * nanos_per_second,

@@ -48,7 +48,7 @@ spec fn Smear.fits_between_leaps(self, calendar: Calendar) -> Bool {
 
 // The reading is past the expiry, or one of the smear's windows would have opened by then for a
 // leap second at the end of that date.
-pub spec fn Smear.is_unsure_of(self, reading: Int, expires: Date) -> Bool {
+pub spec fn Smear.is_provisional_at(self, reading: Int, expires: Date) -> Bool {
   day = expires.day_number()
   reading >= day * 86_400 * 1_000_000_000
     or reading >= @window.opens(day)
@@ -60,7 +60,7 @@ pub spec fn Clock.is_made_from(self, smear: Smear, calendar: Calendar, expires: 
   eve = calendar.first_day() - 1
   follows(@ramps, smear, calendar) and every reading: Count {
     (reading >= @first_reading) == (reading >= smear.window.closes(eve))
-      and (reading >= @first_provisional) == smear.is_unsure_of(reading, expires)
+      and (reading >= @first_provisional) == smear.is_provisional_at(reading, expires)
   }
 }
 

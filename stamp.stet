@@ -38,7 +38,7 @@ Stamp is Equal
 type Showing = earlier | later
 
 // Returns an instant's stamp, which is on GPS in the week form, and otherwise on the instant's own
-// scale. It's marked or refused as converting to that scale would be.
+// scale. It's provisional or refused as converting to that scale would be.
 pub fn LeapTable.stamp(self, instant: Instant, form: StampForm) -> Stamp fails Refusal {
   Instant { label, scale, is_provisional } =
     @convert(instant, if form == :week { :gps } else { instant.scale })
@@ -78,7 +78,7 @@ fn LeapTable.label_of_seconds(self, nanos: i128, scale: Scale, showing: Showing?
   if @showing_of(label, scale) is none { return label }
 
   chosen = showing
-    else fail Refusal { reason: :ambiguous, is_provisional: @is_past_expiry(label, scale) }
+    else fail Refusal { reason: :ambiguous, is_provisional: @is_provisional_at(label, scale) }
   match chosen {
     :earlier => label
     :later => Label { ..label, nanos: label.nanos + nanos_per_second }

@@ -3,7 +3,7 @@
 part of leaptime
 
 // The most nanoseconds that a conversion to this scale can lose.
-pub spec fn rounding(scale: Scale) -> Int {
+pub spec fn most_nanos_lost(scale: Scale) -> Int {
   if scale is :smeared(_) { 1 } else { 0 }
 }
 
@@ -11,7 +11,7 @@ pub spec fn rounding(scale: Scale) -> Int {
 // scale it may be a nanosecond earlier.
 pub proof fn conversion_keeps_the_moment(leaps: LeapTable, start: Instant, to: Scale) {
   claim if leaps.convert(start, to) returns there {
-    there.scale == to and 0 <= leaps.elapsed(there, start).nanos <= rounding(to)
+    there.scale == to and 0 <= leaps.elapsed(there, start).nanos <= most_nanos_lost(to)
   }
 
   if leaps.position(start.label, start.scale) returns position {

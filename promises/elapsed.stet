@@ -35,7 +35,7 @@ pub proof fn elapsed_time_is_tai_time(leaps: LeapTable, a: Instant, b: Instant) 
 pub proof fn labels_follow_time(leaps: LeapTable, a: Instant, b: Instant) {
   require a.scale == b.scale and a.label < b.label
 
-  claim if leaps.elapsed(a, b) returns span { span.nanos >= 1 - rounding(a.scale) }
+  claim if leaps.elapsed(a, b) returns span { span.nanos >= 1 - most_nanos_lost(a.scale) }
 
   positions_rise(leaps, a.scale, a.label, b.label)
 }

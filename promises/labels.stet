@@ -50,9 +50,10 @@ pub proof fn only_real_smeared_labels_are_accepted(
       and label.count() >= smear.window.closes(leaps.calendar.first_day() - 1))
 }
 
-// The claims on `instant`, `convert` and `elapsed` say that an answer is marked exactly if one of
-// its instants was marked already or is past the expiry. This says what's past the expiry.
-pub proof fn marks_follow_the_expiry(
+// The claims on `instant`, `convert` and `elapsed` say that an answer is provisional exactly if one
+// of its instants already was, or has a label for which `is_provisional_at` is true. This says
+// which labels those are.
+pub proof fn provisional_labels_follow_the_expiry(
   leaps: LeapTable,
   smears: [Smear],
   label: Label,
@@ -60,11 +61,11 @@ pub proof fn marks_follow_the_expiry(
 ) {
   require leaps.has_smears(smears)
 
-  claim leaps.is_past_expiry(label, scale) == match scale {
+  claim leaps.is_provisional_at(label, scale) == match scale {
     :tai | :gps | :tt => false
     :utc => label.day >= leaps.expires.day_number()
     :smeared(name) => any smear in smears {
-      smear.name == name and smear.is_unsure_of(label.count(), leaps.expires)
+      smear.name == name and smear.is_provisional_at(label.count(), leaps.expires)
     }
   }
 }

@@ -1,4 +1,4 @@
-// Promises about the answers that a newer table leaves as they were.
+// Promises that a newer table leaves firm answers as they were.
 
 part of leaptime
 
@@ -60,12 +60,12 @@ pub proof fn later_leaps_renew_a_table(
   }
 }
 
-// The refusal isn't marked, and isn't just for want of a smear, which a newer table might add.
+// The refusal is firm, and isn't just for want of a smear, which a newer table might add.
 pub spec fn Refusal.is_final(self) -> Bool { not @is_provisional and @reason != :unknown_smear }
 
-// On any scale, a label that's accepted unmarked stays accepted, and one that's refused stays
-// refused.
-pub proof fn unmarked_instant_stands(
+// On any scale, a label that gives a firm instant stays accepted, and a final refusal keeps its
+// reason.
+pub proof fn firm_instant_stands(
   older: LeapTable,
   old_smears: [Smear],
   newer: LeapTable,
@@ -86,9 +86,8 @@ pub proof fn unmarked_instant_stands(
   position_stands(older, old_smears, newer, new_smears, label, scale)
 }
 
-// Between any scales, an unmarked conversion gives the same label, or is refused for the same
-// reason.
-pub proof fn unmarked_conversion_stands(
+// Between any scales, a firm conversion gives the same label, and a final refusal keeps its reason.
+pub proof fn firm_conversion_stands(
   older: LeapTable,
   old_smears: [Smear],
   newer: LeapTable,
@@ -112,9 +111,9 @@ pub proof fn unmarked_conversion_stands(
   }
 }
 
-// An unmarked elapsed time stays the same, or stays refused. The reason could change, since a newer
-// table may refuse both instants.
-pub proof fn unmarked_elapsed_time_stands(
+// A firm elapsed time stays the same, and a final refusal stays a refusal. Its reason could change,
+// since a newer table may refuse both instants.
+pub proof fn firm_elapsed_time_stands(
   older: LeapTable,
   old_smears: [Smear],
   newer: LeapTable,
@@ -134,9 +133,9 @@ pub proof fn unmarked_elapsed_time_stands(
   position_stands(older, old_smears, newer, new_smears, b.label, b.scale)
 }
 
-// Whatever a text holds, a newer table reads it as the same label if it was read unmarked, and
-// refuses it for the same reason if it was refused unmarked.
-pub proof fn unmarked_text_stands(
+// Whatever a text holds, a firm instant that's read from it keeps its label and scale, and a final
+// refusal keeps its reason.
+pub proof fn firm_text_stands(
   older: LeapTable,
   old_smears: [Smear],
   newer: LeapTable,
@@ -156,15 +155,15 @@ pub proof fn unmarked_text_stands(
   (bare, is_provisional) = cut_mark(text)
   if parse_time(bare) is some((unbounded, scale)) {
     if unbounded.label() is some(label) {
-      unmarked_instant_stands(older, old_smears, newer, new_smears, label, scale)
+      firm_instant_stands(older, old_smears, newer, new_smears, label, scale)
     }
   } else if Stamp.parse(bare, is_provisional) is some(stamp) {
     read_stamp_stands(older, old_smears, newer, new_smears, stamp)
   }
 }
 
-// An unmarked stamp is written with the same number and words, or refused for the same reason.
-pub proof fn unmarked_stamp_stands(
+// A firm stamp is written with the same number and words, and a final refusal keeps its reason.
+pub proof fn firm_stamp_stands(
   older: LeapTable,
   old_smears: [Smear],
   newer: LeapTable,
@@ -183,11 +182,11 @@ pub proof fn unmarked_stamp_stands(
   }
 
   scale = if form == :week { Scale.gps } else { start.scale }
-  unmarked_conversion_stands(older, old_smears, newer, new_smears, start, scale)
+  firm_conversion_stands(older, old_smears, newer, new_smears, start, scale)
 }
 
-// A newer table gives the same time for an unmarked answer, or refuses for the same reason.
-pub proof fn unmarked_rfc3339_stands(
+// Firm RFC 3339 text has the same time, and a final refusal keeps its reason.
+pub proof fn firm_rfc3339_stands(
   older: LeapTable,
   old_smears: [Smear],
   newer: LeapTable,
@@ -205,13 +204,13 @@ pub proof fn unmarked_rfc3339_stands(
     newer.rfc3339(start, decimals) fails again and again.reason == refusal.reason
   }
 
-  unmarked_conversion_stands(older, old_smears, newer, new_smears, start, :utc)
+  firm_conversion_stands(older, old_smears, newer, new_smears, start, :utc)
   rfc3339_is_rounded_as_defined(older, start, decimals)
   rfc3339_is_rounded_as_defined(newer, start, decimals)
 }
 
-// Between uniform and civil scales, an unmarked conversion gives the same label even if the newer
-// table doesn't keep the smears, and so only agrees with the older one.
+// Between uniform and civil scales, a firm conversion gives the same label even if the newer table
+// doesn't keep the smears, and so only agrees with the older one.
 pub proof fn conversion_stands_whatever_the_smears(
   older: LeapTable,
   newer: LeapTable,
@@ -229,7 +228,7 @@ pub proof fn conversion_stands_whatever_the_smears(
   }
 }
 
-// The same goes for an unmarked elapsed time.
+// Between uniform and civil instants, a firm elapsed time also stays the same whatever the smears.
 pub proof fn elapsed_time_stands_whatever_the_smears(
   older: LeapTable,
   newer: LeapTable,

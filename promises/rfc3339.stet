@@ -11,8 +11,8 @@ pub spec fn nearest_with(decimals: Decimals, nanos: Int) -> Int {
 }
 
 // Writing converts the instant to UTC, and has that conversion's refusal. Otherwise its label is
-// the nearest with that many decimals, a half going later, in a day of its true length. It's marked
-// if the conversion is, or if that label is past the expiry.
+// the nearest with that many decimals, a half going later, in a day of its true length. It's
+// provisional if the conversion is, or if that label is past the expiry.
 pub proof fn rfc3339_is_rounded_as_defined(leaps: LeapTable, start: Instant, decimals: Decimals) {
   claim if leaps.convert(start, :utc) fails refusal {
     leaps.rfc3339(start, decimals) fails again and again == refusal

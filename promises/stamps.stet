@@ -14,8 +14,9 @@ pub spec fn Stamp.nanos_since_1970(self) -> Int {
   @number + if @form == :week { 3657 * 86_400 * 1_000_000_000 } else { 0 }
 }
 
-// Writing converts the instant, to GPS or else to its own scale. It has that conversion's mark or
-// refusal, and its number is exact in seconds, or else the nearest 10^-14 days, a half going later.
+// Writing converts the instant, to GPS or else to its own scale, and is provisional or refused as
+// that conversion is. Its number is exact in seconds, or else the nearest 10^-14 days, a half going
+// later.
 pub proof fn stamp_is_written_as_defined(leaps: LeapTable, start: Instant, form: StampForm) {
   spec scale = if form == :week { Scale.gps } else { start.scale }
   claim if leaps.convert(start, scale) fails refusal {
@@ -39,7 +40,7 @@ pub proof fn stamp_is_written_as_defined(leaps: LeapTable, start: Instant, form:
   }
 }
 
-// A stamp that's written reads back as the same nanosecond, with the same mark.
+// A stamp that's written reads back as the same nanosecond, and is provisional just if it was.
 pub proof fn stamp_reads_back(leaps: LeapTable, start: Instant, form: StampForm) {
   claim if leaps.stamp(start, form) returns stamp {
     back = leaps.read_stamp(stamp)
@@ -81,8 +82,8 @@ pub proof fn parse_reads_stamps(leaps: LeapTable, text: Str, stamp: Stamp) {
   }
 }
 
-// Reading the stamp gives what `instant` does for this label, with the stamp's mark passed on. It's
-// out of range if the day is outside the years 0 to 9999.
+// Reading the stamp gives what `instant` does for this label, made provisional if the stamp is.
+// It's out of range if the day is outside the years 0 to 9999.
 pub spec fn LeapTable.reads_as(self, stamp: Stamp, day: Int, nanos: Int) -> Bool {
   if not -719_528 <= day <= 2_932_896 {
     return @read_stamp(stamp) fails refusal and refusal.reason == :out_of_range

@@ -7,14 +7,14 @@ proof fn positions_rise(leaps: LeapTable, scale: Scale, a: Label, b: Label) {
   require a < b
 
   claim if leaps.position(a, scale) returns p and leaps.position(b, scale) returns q {
-    p + 1 - rounding(scale) <= q
+    p + 1 - most_nanos_lost(scale) <= q
   }
 }
 
 // A position's label exists, and leads back to that position.
 proof fn label_leads_back(leaps: LeapTable, scale: Scale, position: Count) {
   claim if leaps.label_at(position, scale) returns label {
-    position - rounding(scale) <= leaps.position(label, scale) <= position
+    position - most_nanos_lost(scale) <= leaps.position(label, scale) <= position
   }
 
   if scale is :smeared(name) and leaps.clocks.get(name) is some(clock) {
@@ -44,7 +44,7 @@ proof fn label_is_latest(leaps: LeapTable, scale: Scale, position: Count, other:
 
 // Without a smear, a label's position leads back to that label.
 proof fn position_leads_back(leaps: LeapTable, scale: Scale, label: Label) {
-  require rounding(scale) == 0
+  require most_nanos_lost(scale) == 0
 
   claim if leaps.position(label, scale) returns position {
     leaps.label_at(position, scale) == label

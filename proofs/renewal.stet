@@ -1,9 +1,9 @@
-// What a newer table does with the labels and positions that an older one was sure of.
+// What a newer table does with the labels and positions that were firm under an older one.
 
 part of leaptime
 
 // Each clock of the older table has its like in the newer one, which begins at the same reading,
-// and gives its unmarked readings the same positions.
+// and gives its firm readings the same positions.
 proof fn clock_stands(
   older: LeapTable,
   old_smears: [Smear],
@@ -49,7 +49,7 @@ proof fn clock_stands(
   }
 }
 
-// An unmarked label keeps its position, and an unmarked refusal of one keeps its reason.
+// A firm label keeps its position, and a final refusal of one keeps its reason.
 proof fn position_stands(
   older: LeapTable,
   old_smears: [Smear],
@@ -61,7 +61,7 @@ proof fn position_stands(
   require newer.renews(new_smears, older, old_smears)
 
   claim if older.position(label, scale) returns position
-      and not older.is_past_expiry(label, scale) {
+      and not older.is_provisional_at(label, scale) {
     newer.position(label, scale) == position
   }
 
@@ -74,7 +74,7 @@ proof fn position_stands(
   }
 }
 
-// A position keeps its unmarked label, or its reason for having none.
+// A position keeps its firm label, or its reason for having none.
 proof fn label_stands(
   older: LeapTable,
   old_smears: [Smear],
@@ -86,7 +86,7 @@ proof fn label_stands(
   require newer.renews(new_smears, older, old_smears), position.abs() <= 1 << 69
 
   claim if older.label_at(position, scale) returns label
-      and not older.is_past_expiry(label, scale) {
+      and not older.is_provisional_at(label, scale) {
     newer.label_at(position, scale) == label
   }
 
@@ -127,7 +127,7 @@ proof fn same_steps_give_same_offset(older: Calendar, newer: Calendar, day: civi
   if day > older.first_day() { same_steps_give_same_offset(older, newer, day - 1) }
 }
 
-// A stamp that's read unmarked keeps its label, and one that's refused unmarked keeps its reason.
+// A firm instant that's read from a stamp keeps its label, and a final refusal keeps its reason.
 proof fn read_stamp_stands(
   older: LeapTable,
   old_smears: [Smear],
@@ -146,6 +146,6 @@ proof fn read_stamp_stands(
   }
 
   if older.label_of_stamp(stamp) returns label {
-    unmarked_instant_stands(older, old_smears, newer, new_smears, label, stamp.scale)
+    firm_instant_stands(older, old_smears, newer, new_smears, label, stamp.scale)
   }
 }

@@ -1,4 +1,4 @@
-// What rounding a position to some decimals does to its UTC label.
+// What rounding a position for RFC 3339 text does to its UTC label.
 
 part of leaptime
 

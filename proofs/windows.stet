@@ -56,14 +56,14 @@ pub proof fn inside_window(
 }
 
 // No window for a leap second past the expiry, old or new, opens before a clock turns provisional.
-proof fn later_windows_are_marked(
+proof fn later_windows_are_provisional(
   older: Smear,
   newer: Smear,
   expires: Date,
   day: DayNumber,
   reading: Count,
 ) {
-  require newer.renews(older, expires), not older.is_unsure_of(reading, expires)
+  require newer.renews(older, expires), not older.is_provisional_at(reading, expires)
 
   claim if day >= expires.day_number() {
     reading < older.window_for(day).opens(day) and reading < newer.window_for(day).opens(day)
@@ -72,7 +72,7 @@ proof fn later_windows_are_marked(
   }
 }
 
-// An unmarked reading begins and ends at the same positions under a newer table.
+// A firm reading begins and ends at the same positions under a newer table.
 pub proof fn firm_reading_stands(
   old_ramps: Ramps,
   old_smear: Smear,
@@ -87,7 +87,7 @@ pub proof fn firm_reading_stands(
   require follows(old_ramps, old_smear, old_calendar), follows(new_ramps, new_smear, new_calendar)
   require new_calendar.agrees_with(old_calendar, expires), new_smear.renews(old_smear, expires)
   require new_ramps.first_offset == old_ramps.first_offset
-  require not old_smear.is_unsure_of(reading, expires), next == reading + 1
+  require not old_smear.is_provisional_at(reading, expires), next == reading + 1
 
   spec stands = new_ramps.position(reading) == old_ramps.position(reading)
     and new_ramps.position(next) == old_ramps.position(next)
@@ -97,7 +97,7 @@ pub proof fn firm_reading_stands(
     is_smearing(new_smear, new_calendar, day, reading)
       == is_smearing(old_smear, old_calendar, day, reading)
   } by {
-    later_windows_are_marked(old_smear, new_smear, expires, day, reading)
+    later_windows_are_provisional(old_smear, new_smear, expires, day, reading)
   }
 
   prove every day: DayNumber {

@@ -38,7 +38,7 @@ test "refusing an unknown smear is provisional only if the text has the mark" {
   expect refusal_of(leaps, "{text} (provisional)") == (:unknown_smear, true)
 }
 
-test "the mark survives a trip through uniform scales" {
+test "an instant stays provisional on a trip through uniform scales" {
   leaps = real_table()
   guess = leaps.convert(leaps.instant(label("2030-01-01", 0, 0, 0), :utc), :tai)
   firm = leaps.instant(label("2031-01-01", 0, 0, 0), :tai)
@@ -53,7 +53,7 @@ fn table_until_2018(tai_minus_utc: i32) -> LeapTable {
   LeapTable.new(date("2017-01-01"), tai_minus_utc, [], date("2018-01-01"), [smear])
 }
 
-test "an older table marks what a newer one was sure of" {
+test "an older table treats a newer one's firm instant as provisional" {
   older = table_until_2018(37)
   firm = real_table().instant(label("2020-01-01", 0, 0, 0), each(Scale.utc, :smeared("noon")))
   expect not firm.is_provisional
@@ -63,7 +63,7 @@ test "an older table marks what a newer one was sure of" {
   expect older.elapsed(firm, uniform).is_provisional and older.elapsed(uniform, firm).is_provisional
 }
 
-test "an older table marks its refusal of what a newer one was sure of" {
+test "an older table's refusal of a newer one's firm instant is provisional" {
   newer = LeapTable.new(date("2017-01-01"), 37, [], expires: date("9999-12-31"))
   firm = newer.parse("9999-12-30T23:59:59Z")
   expect not firm.is_provisional
@@ -132,7 +132,7 @@ test "a newer table may read a stamp differently, which tagging its old label ag
 }
 
 // This is the limit that README.md gives.
-test "a new window that opens over a day early can change an answer that wasn't provisional" {
+test "a new window that opens over a day early can change a firm answer" {
   two_days = Window { seconds_before: 172_800, seconds_after: 0 }
   widened = Smear { ..cloud, exceptions: Map.of_pairs([(date("2026-06-28"), two_days)]) }
   newer = table_from_2015([inserted("2016-12-31"), inserted("2026-06-28")], "2027-06-28", [widened])

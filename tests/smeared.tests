@@ -116,11 +116,11 @@ test "a smeared scale starts as its usual window closes, whatever its exceptions
   window = Window { seconds_before: 0, seconds_after: 3600 }
   smear = Smear { name: "a", window, exceptions: Map.of_pairs([(day, noon_to_noon)]) }
   guessing = LeapTable.new(date("2017-01-01"), 0, [Leap { date: day }], day, [smear])
-  sure = LeapTable.new(date("2017-01-01"), 0, [Leap { date: day }], date("2030-07-01"), [smear])
+  knowing = LeapTable.new(date("2017-01-01"), 0, [Leap { date: day }], date("2030-07-01"), [smear])
 
   (from, to) = each((Scale.tai, Scale.smeared("a")), (Scale.smeared("a"), Scale.tai))
   too_early = "the time is earlier than the leap second table covers"
-  for leaps in [guessing, sure] {
+  for leaps in [guessing, knowing] {
     expect converted(leaps, label("2017-01-01", 0, 59, 59, 999_999_999), from, to) == too_early
     expect converted(leaps, label("2017-01-01", 1, 0, 0), from, to) == "2017-01-01T01:00:00 {to}"
     expect converted(leaps, label("2017-01-01", 12, 0, 0), from, to) == "2017-01-01T12:00:00 {to}"

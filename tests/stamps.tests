@@ -215,10 +215,10 @@ test "text that isn't quite a stamp is malformed" {
 test "a stamp from any year reads back, with its mark" (
   label: Label,
   form: StampForm,
-  is_marked: Bool,
+  is_provisional: Bool,
 ) {
   leaps = eventful_table()
-  mark = if is_marked { " (provisional)" } else { "" }
+  mark = if is_provisional { " (provisional)" } else { "" }
   for scale in [Scale.tai, :gps, :tt, :utc, :smeared("cloud")] {
     start = leaps.parse("{label} {scale}{mark}") catch _ { continue }
     instant = leaps.convert(start, if form == :week { :gps } else { scale }) catch e {

@@ -45,7 +45,7 @@ fn check_conversion(world: World, leaps: LeapTable, label: Label, from: Scale, t
     return
   }
 
-  expect start.is_provisional == world.is_unsure_of(start)
+  expect start.is_provisional == world.is_provisional_at(start)
   tai = world.tai(label, from) else panic("{start} never existed")
   found = leaps.convert(start, to) catch e {
     first_tai = if to is :smeared(name) {
@@ -59,7 +59,7 @@ fn check_conversion(world: World, leaps: LeapTable, label: Label, from: Scale, t
     return
   }
 
-  expect found.is_provisional == (start.is_provisional or world.is_unsure_of(found))
+  expect found.is_provisional == (start.is_provisional or world.is_provisional_at(found))
   found_tai = world.tai(found.label, to) else panic("{found} never existed")
   expect leaps.elapsed(found, start).nanos == tai - found_tai
   if to is :smeared(_) and from != to {
@@ -79,7 +79,7 @@ test "conversions agree with the model" (world: World, probe: Probe) {
   }
 }
 
-test "later leap seconds change no unmarked answer or refusal" (
+test "later leap seconds change no firm answer or refusal" (
   world: World,
   probe: Probe,
   news: DayEnds,
@@ -98,7 +98,7 @@ test "later leap seconds change no unmarked answer or refusal" (
   }
 }
 
-test "a table marks a newer one's instants by its own expiry" (
+test "a table judges a newer one's instants by its own expiry" (
   world: World,
   probe: Probe,
   news: DayEnds,
@@ -110,10 +110,10 @@ test "a table marks a newer one's instants by its own expiry" (
     for scale in scales {
       instant = newer.instant(label, scale) catch _ { continue }
       if world.tai(label, scale) is none { continue }
-      is_unsure = instant.is_provisional or world.is_unsure_of(instant)
-      expect older.convert(instant, :tai).is_provisional == is_unsure
-      expect older.elapsed(instant, firm).is_provisional == is_unsure
-      expect older.elapsed(firm, instant).is_provisional == is_unsure
+      is_provisional = instant.is_provisional or world.is_provisional_at(instant)
+      expect older.convert(instant, :tai).is_provisional == is_provisional
+      expect older.elapsed(instant, firm).is_provisional == is_provisional
+      expect older.elapsed(firm, instant).is_provisional == is_provisional
     }
   }
 }
@@ -173,7 +173,7 @@ fn writing(leaps: LeapTable, instant: Instant, form: StampForm) -> Text {
   "{leaps.stamp(instant, form)}" catch e { "{e}" }
 }
 
-test "later leap seconds change no unmarked stamp, read or written" (
+test "later leap seconds change no firm stamp, read or written" (
   world: World,
   probe: Probe,
   share: Share,
@@ -224,7 +224,7 @@ test "RFC 3339 text agrees with the model, and reads back" (
   }
 }
 
-test "later leap seconds change no unmarked RFC 3339 text" (
+test "later leap seconds change no firm RFC 3339 text" (
   world: World,
   probe: Probe,
   decimals: Decimals,

@@ -113,7 +113,7 @@ pub fn World.unsmeared(self, name: Str, shown: Int) -> Int {
 }
 
 // Says whether an instant is past the expiry, or could be smearing a second that ends that date.
-pub fn World.is_unsure_of(self, instant: Instant) -> Bool {
+pub fn World.is_provisional_at(self, instant: Instant) -> Bool {
   is_expired = instant.label.day >= @expires
   left = (@expires + 1 - instant.label.day) * day - instant.label.nanos
   match instant.scale {
