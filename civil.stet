@@ -178,7 +178,15 @@ pub fn Calendar.has_leap_on(self, date: Date) -> Bool {
 pub fn Calendar.seconds_in(self, day: DayNumber) -> DayLength {
   claim result == 86_400 + @step_on(day)
 
-  if day < @first_day() { seconds_per_day } else { @midnight(day + 1) - @midnight(day) }
+  if day < @first_day() { return seconds_per_day }
+
+  // Every use of a UTC label comes here, so this searches once, and not for each of two midnights.
+  begun = @eras.partition_point(era => era.first_day <= day)
+  if @eras.get(begun) is some(next) and next.first_day == day + 1 {
+    return seconds_per_day + next.offset - @eras[begun - 1].offset
+  }
+
+  seconds_per_day
 }
 
 // Returns TAI minus UTC during a day, which doesn't yet count a leap second at that day's end.
@@ -242,9 +250,8 @@ pub fn Calendar.first_position(self) -> Count { i128(@midnight(@first_day())) * 
 pub fn Calendar.position(self, label: Label) -> Count? {
   require label.day >= @first_day()
 
-  midnight = @midnight(label.day)
-  if label.nanos / nanos_per_second >= @midnight(label.day + 1) - midnight { return none }
-  i128(midnight) * nanos_per_second + label.nanos
+  if label.nanos / nanos_per_second >= @seconds_in(label.day) { return none }
+  i128(@midnight(label.day)) * nanos_per_second + label.nanos
 }
 
 // Returns the UTC label at a position, or none if that's before the start or after 9999.

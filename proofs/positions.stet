@@ -9,6 +9,13 @@ proof fn positions_rise(leaps: LeapTable, scale: Scale, a: Label, b: Label) {
   claim if leaps.position(a, scale) returns p and leaps.position(b, scale) returns q {
     p + 1 - most_nanos_lost(scale) <= q
   }
+
+  // A UTC label falls before the next midnight, and a later day begins no sooner than that.
+  if scale == :utc and leaps.calendar.first_day() <= a.day < b.day {
+    prove leaps.calendar.midnight(a.day) + leaps.calendar.seconds_in(a.day)
+      == leaps.calendar.midnight(a.day + 1)
+    civil.days_are_about_equal(leaps.calendar, a.day + 1, b.day)
+  }
 }
 
 // A position's label exists, and leads back to that position.
