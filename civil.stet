@@ -3,7 +3,7 @@
 // A day is a number of days since 1970-01-01. A TAI second is counted from 1970-01-01T00:00:00 TAI.
 
 import time { Date, DayNumber }
-import ./label { Count, Label, NanosOfDay, nanos_per_second, seconds_per_day }
+import ./label { Count, Label, NanosOfDay, last_label_day, nanos_per_second, seconds_per_day }
 
 pub table Adjustment | seconds: Int {
   inserted           | 1
@@ -31,8 +31,11 @@ LeapError is Shown {
   }
 }
 
+const first_day_of_0000 = Date { year: 0, month: 1, day: 1 }.day_number()
+const last_day_of_9999 = Date { year: 9999, month: 12, day: 31 }.day_number()
+
 // A day, up to the one after the last that a label can have.
-pub type Day = Int where -719_528 <= it <= 2_932_897
+pub type Day = Int where first_day_of_0000 <= it <= last_day_of_9999 + 1
 
 // TAI minus UTC, in seconds. It starts as an i32, and changes by at most one each day.
 pub type Offset = Int where -(1 << 32) <= it <= 1 << 32
@@ -137,7 +140,7 @@ pub fn Calendar.new(start: Date, offset: i32, leaps: [Leap]) -> Calendar fails L
 
 // Returns the date whose leap second began this era, which can't be a calendar's first.
 pub fn Era.leap_date(self) -> Date {
-  require @first_day > -719_528
+  require @first_day > first_day_of_0000
 
   Date.from_day_number(@first_day - 1)
 }
@@ -227,7 +230,8 @@ pub proof fn days_are_about_equal(calendar: Calendar, earlier: Day, later: Day) 
 
 // Returns the day that a TAI second falls in, or none if that's before the start or after 9999.
 pub fn Calendar.day_at(self, second: Int) -> DayNumber? {
-  claim (result is not none) == (@midnight(@first_day()) <= second < @midnight(2_932_897))
+  claim (result is not none)
+    == (@midnight(@first_day()) <= second < @midnight(last_label_day() + 1))
   claim if result is some(day) {
     day >= @first_day() and @midnight(day) <= second < @midnight(day + 1)
   }

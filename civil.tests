@@ -25,7 +25,7 @@ test day_at {
   172_811         => 2
   259_209         => 2
   259_210         => 3
-  253_402_300_809 => 2_932_896
+  253_402_300_809 => 2_932_896  // 9999-12-31
   253_402_300_810 => none
   Int.max_value() => none
 }

@@ -15,6 +15,8 @@ pub type Parts = i128 where -(1 << 124) <= it <= 1 << 124
 // A whole part of more than 2^56 is read as 2^56. That's two billion years even in seconds, so it's
 // refused just as its true value would be, and not as malformed.
 pub fn parse(written: Str, unit: Unit) -> Parts? {
+  // This keeps callers' sums from overflowing. 2^100 is a loose bound on the fraction that's quick
+  // to prove, since it needs only that each half in `parse_fraction` fits an Int.
   claim if result is some(parts) { parts.abs() <= (1 << 56) * unit.parts + (1 << 100) }
 
   (whole, decimals) = written.trim_prefix("-").bytes.cut('.')

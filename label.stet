@@ -20,6 +20,11 @@ pub data Label { day: DayNumber, nanos: NanosOfDay }
 
 Label is Ordered
 
+// The day numbers of 0000-01-01 and 9999-12-31, for claims. The code takes its range from Date and
+// DayNumber, and these spell it out so as not to rely on the code.
+pub spec fn first_label_day() -> Int { -719_528 }
+pub spec fn last_label_day() -> Int { 2_932_896 }
+
 // Returns none if a field is out of range, or for a second 60 at any time but 23:59.
 pub fn Label.of(date: Date, hour: Int, minute: Int, second: Int, nanosecond: Int = 0) -> Label? {
   claim (result is not none)
@@ -89,7 +94,8 @@ pub fn Label.count(self) -> Count {
 // Returns the label for a count, such as a Unix time in nanoseconds, or none outside the years 0 to
 // 9999. It's never a second 60.
 pub fn Label.from_count(count: i128) -> Label? {
-  claim (result is not none) == (-719_528 * nanos_per_day <= count < 2_932_897 * nanos_per_day)
+  claim (result is not none)
+    == (first_label_day() * nanos_per_day <= count < (last_label_day() + 1) * nanos_per_day)
   claim if result is some(label) { label.count() == count and not label.is_leap_second() }
 
   Label {

@@ -35,7 +35,9 @@ must not panic
 import time { Date, DayNumber }
 import ./civil { Calendar, DayLength }
 import ./fixed_point { Parts, Unit }
-import ./label as labels { UnboundedLabel, nanos_per_day, nanos_per_second, seconds_per_day }
+import ./label as labels {
+  UnboundedLabel, first_label_day, last_label_day, nanos_per_day, nanos_per_second, seconds_per_day,
+}
 import ./ramp
 import ./smear as smearing { Clock }
 

@@ -4,7 +4,7 @@ part smear_rules, proofs/windows
 
 import time { Date, DayNumber }
 import ./civil { Calendar, Era }
-import ./label { Count, Label, nanos_per_second, seconds_per_day }
+import ./label { Count, Label, first_label_day, nanos_per_second, seconds_per_day }
 import ./ramp { Ramp, Ramps, are_in_order, are_joined }
 
 // When a clock smears, by its own readings, around the midnight that follows a leap second.

@@ -74,7 +74,7 @@ pub spec fn follows(ramps: Ramps, smear: Smear, calendar: Calendar) -> Bool {
 
 // The ramp fills the caller's window, and goes from one era's offset to the next one's.
 spec fn bridges(ramp: Ramp, smear: Smear, before: Era, after: Era) -> Bool {
-  if after.first_day <= -719_528 { return false }
+  if after.first_day <= first_label_day() { return false }
   window = smear.window_for(after.first_day - 1)
   midnight = after.first_day * 86_400
   ramp.start == midnight - window.seconds_before

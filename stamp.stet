@@ -117,6 +117,7 @@ fn nearest_label(parts: i128, length: DayLength) -> Label? {
 
 // Divides and rounds to the nearest whole number. A half goes up.
 fn nearest(dividend: i128, divisor: i128) -> i128 {
+  // 2^100 is more than any caller passes, and small enough that the sum below fits an i128.
   require 0 <= dividend < 1 << 100, 0 < divisor < 1 << 100
 
   (2 * dividend + divisor) / (2 * divisor)

@@ -22,7 +22,7 @@ pub proof fn rfc3339_is_rounded_as_defined(leaps: LeapTable, start: Instant, dec
     Label { day, nanos } = utc.label
     rounded = nearest_with(decimals, nanos)
     is_next_day = rounded == leaps.true_length(day, :utc) * 1_000_000_000
-    if is_next_day and day == 2_932_896 {
+    if is_next_day and day == last_label_day() {
       leaps.rfc3339(start, decimals) fails refusal
         and refusal == Refusal { reason: :out_of_range, is_provisional: true }
     } else {

@@ -85,7 +85,7 @@ pub proof fn parse_reads_stamps(leaps: LeapTable, text: Str, stamp: Stamp) {
 // Reading the stamp gives what `instant` does for this label, made provisional if the stamp is.
 // It's out of range if the day is outside the years 0 to 9999.
 pub spec fn LeapTable.reads_as(self, stamp: Stamp, day: Int, nanos: Int) -> Bool {
-  if not -719_528 <= day <= 2_932_896 {
+  if not first_label_day() <= day <= last_label_day() {
     return @read_stamp(stamp) fails refusal and refusal.reason == :out_of_range
   }
 

@@ -28,5 +28,6 @@ pub spec fn LeapTable.has_smears(self, smears: [Smear]) -> Bool {
 
 // The seconds in a day on a scale, going by the caller's leap seconds.
 pub spec fn LeapTable.true_length(self, day: Int, scale: Scale) -> Int {
-  86_400 + if scale == :utc and -719_528 <= day <= 2_932_896 { @calendar.step_on(day) } else { 0 }
+  has_labels = first_label_day() <= day <= last_label_day()
+  86_400 + if scale == :utc and has_labels { @calendar.step_on(day) } else { 0 }
 }

@@ -83,7 +83,11 @@ proof fn label_stands(
   position: Count,
   scale: Scale,
 ) {
-  require newer.renews(new_smears, older, old_smears), position.abs() <= 1 << 69
+  require newer.renews(new_smears, older, old_smears)
+
+  // This is half of Count's range. It holds every label's position, and leaves room for a smeared
+  // clock's reading there to be a Count too, whatever its offset.
+  require position.abs() <= 1 << 69
 
   claim if older.label_at(position, scale) returns label
       and not older.is_provisional_at(label, scale) {

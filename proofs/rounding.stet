@@ -26,18 +26,18 @@ proof fn rounding_keeps_to_days(leaps: LeapTable, label: Label, decimals: Decima
     leaps.label_at(position, :utc) == Label { day: label.day, nanos }
   }
 
-  claim if nanos == length and label.day < 2_932_896 {
+  claim if nanos == length and label.day < last_label_day() {
     leaps.label_at(position, :utc) == Label { day: label.day + 1, nanos: 0 }
   }
 
-  claim if nanos == length and label.day == 2_932_896 {
+  claim if nanos == length and label.day == last_label_day() {
     leaps.label_at(position, :utc) fails refusal and refusal == after_last_year
   }
 
   rounding_ignores_seconds(leaps.calendar.midnight(label.day), label.nanos, decimals)
   if nanos < length {
     position_leads_back(leaps, :utc, Label { day: label.day, nanos })
-  } else if label.day < 2_932_896 {
+  } else if label.day < last_label_day() {
     position_leads_back(leaps, :utc, Label { day: label.day + 1, nanos: 0 })
   }
 }

@@ -4,9 +4,9 @@
 import leaptime { Label, Leap, LeapError, LeapTable, Smear, StampForm }
 import time { Date }
 
-const first_day = -719_528
-const days = 3_652_425
-const months = 120_000
+const first_day = -719_528  // 0000-01-01
+const days = 3_652_425      // 10,000 years of 365.2425 days
+const months = 10_000 * 12
 
 fn check(holds: Bool, what: Str) {
   if not holds { panic("{what}") }
