@@ -30,9 +30,9 @@ fn main() {
     smears: [Smear { name: "cloud", window: leaptime.noon_to_noon }],
   )
 
-  var events = log.filter_map(((stamp, message)) => {
-    instant = leaps.parse(stamp) catch e {
-      Console.print("Skipped {stamp}: {e}")
+  var events = log.filter_map(((time_text, message)) => {
+    instant = leaps.parse(time_text) catch e {
+      Console.print("Skipped {time_text}: {e}")
       return none
     }
 
