@@ -15,7 +15,6 @@ None.
 
 ## Other rules
 **Tables**
-- A leap second on or after the expiry date is a guess, which is used, and gives provisional answers.
 - A table with several faults is refused for any one of them.
 - A smear's name has only ASCII letters, digits, `-`, `_` and `.`.
 - A smear's windows may touch. The second that each has to last is both on the clock and in real time.

@@ -1,7 +1,18 @@
 # leaptime
-A Stet package for instants tagged by time scale. It converts among uniform, civil and smeared time, gives true elapsed time across leap seconds, and reads and prints `23:59:60`, RFC 3339, Unix time, GPS weeks and Julian dates. You supply the table of leap seconds. The package has none built in, and reads no clock or file.
+Logs from satellites, observatories and servers disagree about the time, because UTC occasionally gains a leap second and their clocks handle it differently. This Stet package converts a time from one kind of clock to another, and gives the true time that passed between two events. It reads and prints `23:59:60`, RFC 3339, Unix time, GPS weeks and Julian dates.
 
-Add it with `stet add PATH_TO_THIS_FOLDER you/leaptime`, and then:
+You supply the table of leap seconds, and the date on which it expires. The package has none built in, and reads no clock or file.
+
+## Words used here
+- A **label** is what a clock shows: a date and a time of day, to the nanosecond.
+- A **scale** is a way of keeping time. On a **uniform** scale, such as GPS time, every day has 86,400 seconds. The **civil** scale is UTC, which has leap seconds.
+- An **instant** is a label together with its scale.
+- A **smear** is how some clocks avoid showing a leap second. They run slightly slow or fast through a **window** around that midnight. Each smear that you list is a **smeared** scale.
+- A **stamp** is an instant written as a number, such as a Unix time.
+- An answer is **provisional** if it depends on dates past your table's expiry, so that a newer table could change it. It's printed with the **mark** ` (provisional)` at its end. Any other answer is **firm**.
+
+## Getting started
+In your own project, run `stet add PATH_TO_THIS_FOLDER you/leaptime`. Then put this program in src/main.stet, and run it with `stet run src/main.stet`. Each comment shows what its line prints.
 
 ```stet
 import time { Date }
@@ -32,7 +43,7 @@ fn main() {
 }
 ```
 
-demo/main.stet is a longer program, which has every leap second from 1972 to 2016, and sorts log lines from several clocks.
+The demo is a longer program, which has every leap second from 1972 to 2016, and sorts log lines from several clocks into their true order. To run it, use `stet run demo/main.stet` in this folder.
 
 ## Making a table from leap-seconds.list
 The published list dates each leap second by the day after it, so don't copy its dates as they stand. Its first row gives the table's start and its offset, and each later row gives a leap second on the day before.
@@ -43,11 +54,9 @@ The published list dates each leap second by the day after it, so don't copy its
 | `1 Jul 1972` | 11 | A `Leap` on 1972-06-30 |
 | `1 Jan 2017` | 37 | A `Leap` on 2016-12-31 |
 
-A row whose offset is less than the one before would give a removed second. The list's expiry date is `expires` as it stands.
+A row whose offset is less than the one before would give a removed second. The list's expiry date is `expires` as it stands. A leap second that you list on or after that date is a guess, which is used, and gives provisional answers.
 
 Real leap seconds end a month, so `LeapTable.new` refuses one that's dated the first of a month, even a removed one or a guess past the expiry. It fails with the `LeapError` `:first_of_month(date)`, and never moves the date for you. You can rehearse a leap second on any other day, and a table may start or expire on a first.
-
-A table may start before 1972, but UTC didn't move in whole seconds then. So those answers follow your table, aren't historical, and have no mark. With a start of 1970-01-01 at 10 seconds, `unix 0 UTC` converts to `1970-01-01T00:00:10 TAI`, though UTC was about 8 seconds behind TAI.
 
 ## Scales
 | Scale | In text | What it is |
@@ -60,15 +69,13 @@ A table may start before 1972, but UTC didn't move in whole seconds then. So tho
 
 A `Leap` has the date that ends with the leap second, and `adjustment: :removed` if it's a negative one. A `Window` has the seconds before and after that midnight, as the smeared clock shows them. If a clock used another window for one leap second, put that in its Smear's `exceptions`.
 
-A smeared scale begins once its usual window would have closed for a leap second just before the table's start. If the clock used a longer window for such a leap second, its first hours can be off by up to a second, with no mark. To avoid that, start the table early enough to list that leap second and its exception.
-
-Convert from the original observation each time, and not from an earlier answer. A conversion to a smeared scale can be a nanosecond early, and those roundings add up. A trip through two smears and back can end 2 nanoseconds early, and so before an instant that it had followed.
+UTC begins at the table's start. A smeared scale begins once its usual window would have closed for a leap second just before the table's start.
 
 ## Calls
 | Call | What it does |
 |-|-|
 | `leaps.parse(text)` | Reads an `Instant` as it's printed, from RFC 3339, or from a stamp |
-| `leaps.instant(label, scale)` | Tags a `Label`, which is a date and a time of day, with its scale |
+| `leaps.instant(label, scale)` | Makes an `Instant` from a `Label` and its scale |
 | `leaps.convert(instant, scale)` | Returns the same instant on another scale |
 | `leaps.elapsed(from, to)` | Returns the true time between instants on any scales, with `nanos` as an i128 |
 | `leaps.stamp(instant, form)` | Returns a `Stamp`, which prints in the `StampForm` `:unix`, `:week`, `:mjd` or `:jd` |
@@ -95,13 +102,13 @@ On UTC, a day's fraction is a share of its true length, which may be 86,401 or 8
 |-|-|
 | `unix 1483228799.5 UTC earlier` | `2016-12-31T23:59:59.5 UTC` |
 | `unix 1483228799.5 UTC later` | `2016-12-31T23:59:60.5 UTC` |
-| `unix 1483228799.5 UTC` | Refused as `:ambiguous`, and marked if the leap second is only a guess |
+| `unix 1483228799.5 UTC` | Refused as `:ambiguous`, and provisionally if the leap second is only a guess |
 
 On any other Unix stamp either word changes nothing, so one choice can serve a whole log. On the other forms it's malformed.
 
 `label.count()` differs from a Unix stamp at 23:59:60, where it's a second more. For 2016-12-31T23:59:60.5 it's 1483228800.5 seconds, in nanoseconds, which is also the count of the next day's 00:00:00.5. The stamp repeats the second before instead, and is `unix 1483228799.5 UTC later`.
 
-**Writing.** A stamp stays on its instant's scale, except that the week form first converts to GPS. It's marked or refused as that conversion would be. Seconds are exact, and days are rounded to 14 decimals, a half going later, which is enough to read back the same nanosecond. Zeros at the end of a fraction are dropped, and then a bare point. `earlier` or `later` is written only where it's needed.
+**Writing.** A stamp stays on its instant's scale, except that the week form first converts to GPS. It's provisional or refused as that conversion would be. Seconds are exact, and days are rounded to 14 decimals, a half going later, which is enough to read back the same nanosecond. Zeros at the end of a fraction are dropped, and then a bare point. `earlier` or `later` is written only where it's needed.
 
 ## RFC 3339
 `leaps.rfc3339(instant, decimals)` converts an instant to UTC, and is refused if that conversion would be. It then rounds to the nearest time with that many decimals, a half going later. A time that would round into the year 10000 is `:out_of_range`.
@@ -119,10 +126,23 @@ On any other Unix stamp either word changes nothing, so one choice can serve a w
 A provisional answer prints with its mark, like any other, and a database won't take that. Renew your table, or look at `is_provisional` and send `without_mark()`, which is the text up to the `Z`. Some databases also refuse or move a second 60, though RFC 3339 allows it.
 
 ## Provisional answers
-An Instant, an Elapsed, a Stamp, an Rfc3339 and a Refusal each have `is_provisional`, and print "(provisional)" if it's set. It's set for civil and smeared times from the start of the expiry date on, and stays set on whatever is worked out from them. Uniform times alone never need it. To check an observed label again under a newer table, call `newer.instant(stale.label, stale.scale)`. To renew an answer, work it out again from the observation. A label that was read from a stamp is such an answer, so `parse` the stamp again. `instant` would drop the mark, and could leave it a second off.
+An Instant, an Elapsed, a Stamp, an Rfc3339 and a Refusal each have `is_provisional`, and print the mark if it's set. It's set for civil and smeared times from the midnight that begins the expiry date, and stays set on whatever is worked out from them. A smeared time turns provisional sooner if one of its smear's windows opens more than a day before midnight. A uniform time is provisional only if it came from something that was.
+
+To renew an answer, work it out again from the original observation with a newer table. If you observed a label, `newer.instant(stale.label, stale.scale)` checks it again. If you observed a stamp, `parse` the stamp again.
+
+## When an answer can be wrong with no mark
+The package takes your table at its word, so a missing leap second or a wrong offset gives wrong answers. Even with a good table, these cases do too.
+
+1. **A time is before 1972.** A table may start that early, but UTC didn't move in whole seconds then, so those answers follow your table and aren't historical. With a start of 1970-01-01 at 10 seconds, `unix 0 UTC` converts to `1970-01-01T00:00:10 TAI`, though UTC was about 8 seconds behind TAI.
+2. **A clock smeared for longer than usual just before the table's start.** It's taken to have used its usual window, so its first hours can be off by up to a second. To avoid that, start the table early enough to list that leap second and its exception.
+3. **A newer table adds a very early window.** If a new exception opens more than a day before midnight, and sooner than any of that smear's old windows, then firm answers that involve that scale just before the old expiry can change by up to a second. This is the limit on the promise that a newer table changes no firm answer.
+4. **You convert an earlier answer again.** A conversion to a smeared scale can be a nanosecond early, and those roundings add up. A trip through two smears and back can end 2 nanoseconds early, and so before an instant that it had followed. Convert from the original observation each time.
+5. **You pass `instant` a label that was worked out, and not observed.** `instant` takes any label as observed, so it forgets that the old answer was provisional. A label that was read from a stamp is such an answer, and can be left a second off. `parse` the stamp again instead.
+
+Two calls also leave something out. `without_mark()` hides that RFC 3339 text is provisional, and `label.count()` ignores leap seconds.
 
 ## What's proved
-These hold for every table and instant. Most are in promises/, which has a file for each subject, and the rest are on the calls themselves.
+The compiler proves that these promises hold for every table and instant. Most are in promises/, which has a file for each subject, and the rest are on the calls themselves.
 
 No call panics. But making an argument that its type doesn't allow, such as 10 for `Decimals`, panics in your own code, since that's checked at run time.
 
@@ -139,9 +159,9 @@ No call panics. But making an argument that its type doesn't allow, such as 10 f
 - `elapsed` accepts any two instants that `instant` does. On any scales, it gives the difference of their TAI labels.
 - Outside your windows, converting between a smeared scale and UTC leaves any label that both have alone. Inside one, the scale takes up the leap second evenly. It never jumps or stalls, and stays within a second of UTC.
 
-**Stamps.** These are about a stamp's number and words. Printing those as text, and finding them in a text, are only tested.
-- A stamp is written with the number that its form defines, and is marked or refused as its conversion is.
-- A stamp is read as the label that its form defines, and then accepted, marked or refused as that label is. The one exception is the last Unix second of a UTC day that gains one, which is ambiguous unless a word chooses.
+**Stamps.** These promises are about a stamp's number and words. Printing those as text, and finding them in a text, are only tested.
+- A stamp is written with the number that its form defines, and is provisional or refused as its conversion is.
+- A stamp is read as the label that its form defines, and then is accepted or refused as that label is. It's provisional if that label is, or if it has the mark. The one exception is the last Unix second of a UTC day that gains one, which is ambiguous unless a word chooses.
 - A stamp that's written reads back, with the same table, as the same nanosecond with the same mark.
 - Within one form and scale, a later instant gets a larger number, except from `earlier` to `later` within one repeated second.
 - If two instants on a scale get one number, it's refused without `earlier` or `later`. Those words are written exactly where the stamp would otherwise be refused as ambiguous.
@@ -150,23 +170,25 @@ No call panics. But making an argument that its type doesn't allow, such as 10 f
 - The text has exactly the decimals that you asked for, and then its `Z`. With 0 there's no point.
 - With 9 decimals, the printed text reads back, with the same table, as the same nanosecond and mark that converting to UTC gives.
 - An instant is rounded to the nearest time that existed and has that many decimals, a half going later. With the same decimals, a later instant never gets an earlier time. With fewer than 9, printing the right digits for the rounded time is only tested.
-- It's refused just as its conversion is, or else only for rounding into the year 10000. It's marked exactly if its conversion is, or if the rounded time is past the expiry.
+- It's refused just as its conversion is, or else only for rounding into the year 10000. It's provisional exactly if its conversion is, or if the rounded time is past the expiry.
 
 **Provisional answers**
-- An Instant or an Elapsed is marked exactly if it comes from a marked instant or marked text, or involves a civil or smeared time past the expiry. A smeared time is also marked once any of its smear's windows could have opened for a leap second at the end of the expiry date.
-- A refusal is marked if the instant or text that it refuses was marked, unless the text is malformed. `convert` also marks its refusal of an instant that's past this table's expiry.
+- An Instant or an Elapsed is provisional exactly if it comes from a provisional instant or a text with the mark, or involves a civil or smeared time past the expiry. A smeared time is also provisional once any of its smear's windows could have opened for a leap second at the end of the expiry date.
+- A refusal is provisional if it refuses a provisional instant, or a text with the mark that isn't malformed. It's also provisional if `convert` refuses an instant that's past this table's expiry.
 
-**Newer tables.** A newer table has the same start and offset, and the same leap seconds and exceptions up to the old expiry. It keeps each smear and its usual window, so if a clock changes its window, add an exception.
-- On every scale, it accepts an instant that was accepted unmarked, and reads the same label from a text that was read unmarked.
-- It gives the same label for an unmarked conversion, the same time for an unmarked `elapsed`, the same number and words for an unmarked stamp, and the same rounded time for unmarked RFC 3339 text.
-- An unmarked refusal stays a refusal, unless it was for an unknown smear. Its reason stays too, except in `elapsed`.
-
-One case is left out, and can change an unmarked answer: a new exception that opens more than a day before midnight, and sooner than any of that smear's old windows.
+**Newer tables.** A newer table has the same start and offset, and the same leap seconds and exceptions up to the old expiry. It keeps each smear and its usual window, so if a clock changes its window, add an exception. These promises leave out a very early new window, which is case 3 above.
+- On every scale, it accepts an instant that was firm, and reads the same label from a text that gave a firm instant.
+- It gives the same label for a firm conversion, the same time for a firm `elapsed`, the same number and words for a firm stamp, and the same rounded time for firm RFC 3339 text.
+- A firm refusal stays a refusal, unless it was for an unknown smear. Its reason stays too, except in `elapsed`.
+- Among uniform and civil scales, a firm conversion keeps its label and a firm `elapsed` its time, even if the newer table changes or drops the smears.
 
 ## What's only tested
+Tests check the following, but no proof covers them.
 - Which label and scale, or which stamp's number and words, a text is read as, and how anything is printed, apart from what's said above about RFC 3339. The other proofs about `parse` begin once it has them.
 - Which characters a smear's name may have.
 - Which error or reason a refusal gives, apart from what's said above, and that `convert` refuses a valid instant only if the other scale is unknown or doesn't reach that far.
-- That an unmarked answer is still unmarked under a newer table.
+- That a firm answer is still firm under a newer table.
 
-tests/model.tests also compares labels, stamps, RFC 3339 text, elapsed times and marks with a slow model, on generated tables.
+The tests in tests/model/ also compare labels, stamps, RFC 3339 text, elapsed times and marks with a slow model, on generated tables.
+
+To check the proofs, run `stet prove` in this folder. To run the tests, use `stet test --scripts`.
