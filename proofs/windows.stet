@@ -97,6 +97,7 @@ pub proof fn firm_reading_stands(
     is_smearing(new_smear, new_calendar, day, reading)
       == is_smearing(old_smear, old_calendar, day, reading)
   } by {
+    // The tables differ only from the expiry on, and no such window reaches a firm reading.
     later_windows_are_provisional(old_smear, new_smear, expires, day, reading)
   }
 
